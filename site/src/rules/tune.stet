@@ -1,0 +1,58 @@
+// A melody, and the clock that it shares with the robots.
+import ./pitch { Pitch }
+
+// Time is counted in ticks. A robot drives one tile or hands over one chime in a tick, whatever the
+// tempo, which is why a gentler tempo gets more delivered.
+pub const ticks_per_second = 6
+
+// The robots get this many ticks to load the hammers before the first beat.
+pub const lead_in = 4 * ticks_per_second
+
+pub const beats_per_bar = 4
+pub const most_beats = 16 * beats_per_bar
+
+pub const fastest_pace = 3
+pub const slowest_pace = 12
+
+// The number of ticks in a beat.
+pub type Pace = Int where fastest_pace <= it <= slowest_pace
+
+// Each beat has a note, or none for a rest.
+pub data Tune { notes: List<Pitch?>, pace: Pace }
+  where beats_per_bar <= notes.size <= most_beats and notes.size % beats_per_bar == 0
+
+pub fn beats_per_minute(pace: Pace) -> Int { (60 * ticks_per_second + pace / 2) / pace }
+
+pub fn Tune.tick_of(self, beat: Int) -> Int { lead_in + beat * @pace }
+
+// The tick at which the last beat is over.
+pub fn Tune.end(self) -> Int { @tick_of(@notes.size) }
+
+pub fn Tune.note_count(self) -> Int { @notes.count(note => note is not none) }
+
+pub fn Tune.bar_count(self) -> Int { @notes.size / beats_per_bar }
+
+pub fn Tune.add_bar(edit self) {
+  if @notes.size < most_beats { @notes.grow_by(beats_per_bar, none) }
+}
+
+pub fn Tune.remove_bar(edit self) {
+  if @notes.size > beats_per_bar { @notes.truncate(@notes.size - beats_per_bar) }
+}
+
+// Reads whole bars such as "EDC. EDC.", where a dot is a rest and spaces are ignored.
+pub fn Tune.parse(text: Str, pace: Pace) -> Tune? {
+  var notes = List<Pitch?>()
+  for letter in text.bytes {
+    match letter {
+      ' ' => continue
+      '.' => notes.push(none)
+      else => notes.push(try Pitch.from_letter(letter))
+    }
+  }
+
+  is_whole = beats_per_bar <= notes.size <= most_beats and notes.size % beats_per_bar == 0
+  if is_whole { Tune { notes, pace } } else { none }
+}
+
+pub fn Tune.letters(self) -> Text { @notes.map(note => "{Char(note?.letter else '.')}").join("") }
