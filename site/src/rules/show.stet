@@ -1,0 +1,115 @@
+// A whole performance, worked out before any of it is played. The page draws, marks and sounds only
+// what a Show says, so the rules that are claimed here hold whatever the planner proposes.
+import ./floor { Floor }
+import ./pitch { Pitch }
+import ./scene { Order, Scene, is_moved_by_hand }
+import ./tile { Tile, are_adjacent }
+import ./tune { Tune }
+
+// What's heard on a beat.
+pub type Cue = rest | ring(pitch: Pitch, hammer: Tile) | clunk(Pitch)
+
+// There's a scene for each tick, and a cue for each beat.
+pub type Show {
+  pub readonly floor: Floor,
+  pub readonly tune: Tune,
+  pub readonly scenes: List<Scene>,
+  pub readonly cues: List<Cue>,
+}
+  claim @scenes.size > @tune.end() and @cues.size == @tune.notes.size
+  // Two robots never share a tile.
+  claim every scene in @scenes { shares_no_tile(scene) }
+  // They never pass through each other, and chimes move only by being handed over.
+  claim every tick in 1..@scenes.size { is_fair_step(@floor, @scenes[tick - 1], @scenes[tick]) }
+  // No chime has a head start.
+  claim every pitch: Pitch {
+    @scenes[0].place_of(pitch) is :hung(tile) and @floor.fixtures[tile] == :shelf(pitch)
+  }
+  // A note rings just when its own chime is at a hammer on that beat, and otherwise it's a clunk.
+  claim every beat, cue in @cues {
+    is_true_cue(@floor, @scenes[@tune.tick_of(beat)], @tune.notes[beat], cue)
+  }
+
+spec fn shares_no_tile(scene: Scene) -> Bool {
+  every a, here in scene.robots {
+    every b, there in scene.robots { a == b or here != there }
+  }
+}
+
+// A robot could only get through another by jumping over it or by trading tiles with it.
+spec fn is_fair_step(floor: Floor, before: Scene, after: Scene) -> Bool {
+  before.robots.size == after.robots.size
+    and every a, from in before.robots {
+      to = after.robots[a]
+      (to == from or (are_adjacent(from, to) and floor.fixtures[to] is :aisle | :dock))
+        and every b, other in before.robots { a == b or other != to or after.robots[b] != from }
+    }
+    and every pitch: Pitch { is_moved_by_hand(floor, before, after, pitch) }
+}
+
+spec fn is_true_cue(floor: Floor, scene: Scene, note: Pitch?, cue: Cue) -> Bool {
+  match cue {
+    :rest => note is none
+    :ring(pitch, hammer) =>
+      note == pitch and scene.place_of(pitch) == :hung(hammer) and floor.fixtures[hammer] == :hammer
+    :clunk(pitch) => note == pitch
+      and not (scene.place_of(pitch) is :hung(tile) and floor.fixtures[tile] == :hammer)
+  }
+}
+
+// Rehearses a list of orders for each robot. A robot whose orders have run out waits.
+pub fn Show.new(floor: Floor, tune: Tune, orders: [List<Order>]) -> Show {
+  last_tick = max(tune.end(), orders.map(list => list.size).max() else 0)
+  scenes = rehearse(floor, orders, last_tick)
+  Show { floor, tune, cues: cues_for(floor, tune, scenes), scenes }
+}
+
+// At the first order that would break a rule, all the robots halt for good.
+fn rehearse(floor: Floor, orders: [List<Order>], last_tick: Int) -> List<Scene> {
+  claim result.size > last_tick and result.first() == Scene.opening(floor)
+  claim every scene in result { shares_no_tile(scene) }
+  claim every tick in 1..result.size { is_fair_step(floor, result[tick - 1], result[tick]) }
+
+  var scenes: List<Scene> = [Scene.opening(floor)]
+  var is_halted = false
+  for tick in 0..last_tick {
+    due = orders.map(list => list.get(tick) else Order.wait)
+    next = if is_halted { none } else { scenes[tick].after(floor, due) }
+    is_halted = next is none
+    scenes.push(next else scenes[tick])
+  }
+
+  scenes
+}
+
+fn cues_for(floor: Floor, tune: Tune, scenes: [Scene]) -> List<Cue> {
+  require scenes.size > tune.end()
+
+  List.filled_by(
+    tune.notes.size,
+    beat => cue_for(floor, scenes[tune.tick_of(beat)], tune.notes[beat]),
+  )
+}
+
+fn cue_for(floor: Floor, scene: Scene, note: Pitch?) -> Cue {
+  pitch = note else return :rest
+  match scene.place_of(pitch) {
+    :hung(tile) if floor.fixtures[tile] == :hammer => :ring(pitch, tile)
+    else => :clunk(pitch)
+  }
+}
+
+pub fn Show.last_tick(self) -> Int { @scenes.size - 1 }
+
+pub fn Show.clunk_count(self) -> Int { @cues.count(cue => cue is :clunk(_)) }
+
+pub fn Show.tiles_driven(self) -> Int {
+  var total = 0
+  for tick in 1..@scenes.size {
+    for robot, tile in @scenes[tick].robots {
+      if tile != @scenes[tick - 1].robots[robot] { total += 1 }
+    }
+  }
+
+  total
+}
