@@ -33,3 +33,13 @@ pub fn Route.blocks(self, from: Tile, to: Tile, tick: Int) -> Bool {
   next = @tile_at(tick + 1)
   next == to or (next == from and @tile_at(tick) == to)
 }
+
+// The tick at which each exchange is over, in order.
+pub fn Route.exchange_ends(self) -> List<Int> {
+  var ends = List<Int>()
+  for tick, order in @orders {
+    if order is :exchange(_) { ends.push(tick + 1) }
+  }
+
+  ends
+}

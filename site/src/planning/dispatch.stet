@@ -1,0 +1,150 @@
+// Goes through a tune in order, and books a robot and a hammer for each chime that isn't in place.
+import ../rules/floor { Floor }
+import ../rules/pitch { Pitch, pitch_count }
+import ../rules/scene { Order }
+import ../rules/tile { Tile }
+import ../rules/tune { Tune }
+import ./distances { Distances, unreachable }
+import ./policy { Policy }
+import ./route { Route }
+import ./steering { Stop, Trip, steer }
+
+// A robot with time to spare sets off this many ticks early, in case of traffic.
+const head_start = 6
+
+// Why a chime wasn't delivered.
+pub table Miss | excuse: Str {
+  walled_off   | "No aisle leads there"
+  too_late     | "No robot can get there in time"
+  jammed       | "Other robots are in the way"
+}
+
+// `misses` has an entry for each beat.
+pub data Proposal { orders: List<List<Order>>, misses: List<Miss?> }
+
+// What a hammer holds after all that's been booked, and the tick from which that may be taken off.
+type Hammer { tile: Tile, chime: Pitch? = none, free_at: Int = 0 }
+
+// A chime that a robot has taken off a hammer, and is booked to put back on its shelf.
+type Leftover { pitch: Pitch, taken_at: Int }
+
+type Robot { free_at: Int = 0, leftover: Leftover? = none }
+
+// One way to deliver a chime, and when it would be in place if there were no traffic.
+type Bid { trip: Trip, arrival: Int, tiles: Int }
+
+type Bookings {
+  floor: read Floor,
+  distances: read Distances,
+  hammers: List<Hammer>,
+  robots: List<Robot>,
+  routes: List<Route>,
+  // For each pitch, the tick from which its chime is back on its shelf.
+  shelved_at: List<Int>,
+}
+
+pub fn propose(floor: Floor, distances: Distances, tune: Tune, policy: Policy) -> Proposal {
+  docks = floor.tiles_with(:dock)
+  var bookings = Bookings {
+    floor,
+    distances,
+    hammers: floor.tiles_with(:hammer).map(tile => Hammer { tile }),
+    robots: docks.map(_ => Robot {}),
+    routes: docks.map(dock => Route(dock)),
+    shelved_at: List.filled(pitch_count, 0),
+  }
+
+  var misses = List<Miss?>()
+  for beat in 0..tune.notes.size { misses.push(bookings.provide(tune, beat, policy)) }
+  Proposal { orders: bookings.routes.map(route => route.orders), misses }
+}
+
+// Sees that the beat's chime is at a hammer, or says why it can't be.
+fn Bookings.provide(edit self, tune: Tune, beat: Int, policy: Policy) -> Miss? {
+  pitch = try tune.notes[beat]
+  due = tune.tick_of(beat)
+  if @hammers.find_where(hammer => hammer.chime == pitch) is some(hammer) {
+    @hammers[hammer].hold(pitch, due)
+    return none
+  }
+
+  var soonest = unreachable
+  for hammer in policy.choices(tune, beat, @hammers.map(it => it.chime)) {
+    for bid in @bids(pitch, @hammers[hammer], due) {
+      soonest = min(soonest, bid.arrival)
+      if bid.arrival > due { break }
+      route = steer(@floor, @distances, @routes, bid.trip) else continue
+      @book(bid.trip.robot, route, pitch, @hammers[hammer].chime)
+      @hammers[hammer].hold(pitch, due)
+      return none
+    }
+  }
+
+  if soonest >= unreachable { :walled_off } else if soonest > due { :too_late } else { :jammed }
+}
+
+// A chime is left to ring for a tick after it's struck.
+fn Hammer.hold(edit self, pitch: Pitch, struck_at: Int) {
+  @chime = pitch
+  @free_at = struck_at + 1
+}
+
+// A bid from each robot, with the best first.
+fn Bookings.bids(self, pitch: Pitch, hammer: Hammer, due: Int) -> List<Bid> {
+  trips = List.filled_by(@robots.size, robot => @trip_for(robot, pitch, hammer, due))
+  trips.map(trip => @estimate(trip, hammer.tile)).sorted_by(bid => (bid.arrival, bid.tiles))
+}
+
+// The robot fetches the chime, trades it for the one on the hammer, and shelves that one.
+fn Bookings.trip_for(self, robot: Int, pitch: Pitch, hammer: Hammer, due: Int) -> Trip {
+  var stops: List<Stop> = [Stop { tile: hammer.tile, opens: hammer.free_at, closes: due }]
+  if hammer.chime is some(replaced) { stops.push(Stop { tile: @floor.shelf_of(replaced) }) }
+
+  // A robot that was going to shelve this very chime keeps it instead.
+  if @robots[robot].leftover is some(leftover) and leftover.pitch == pitch {
+    return Trip { robot, start: leftover.taken_at, stops }
+  }
+
+  shelf = @floor.shelf_of(pitch)
+  stops.insert(0, Stop { tile: shelf, opens: @shelved_at[Int(pitch)] })
+
+  // If there's time to go home first, it waits there, where it's out of the way.
+  route = @routes[robot]
+  travel = @distances.between(route.dock(), shelf) + @distances.between(shelf, hammer.tile)
+  leave_at = hammer.free_at - travel - head_start
+  Trip {
+    robot,
+    start: if leave_at >= route.end() { leave_at } else { @robots[robot].free_at },
+    stops,
+  }
+}
+
+fn Bookings.estimate(self, take trip: Trip, hammer: Tile) -> Bid {
+  var tile = @routes[trip.robot].tile_at(trip.start), arrival = trip.start, tiles = 0
+  for stop in trip.stops {
+    leg = @distances.between(tile, stop.tile)
+    arrival = max(arrival + leg, stop.opens) + 1
+    tiles += leg
+    tile = stop.tile
+    if tile == hammer { break }
+  }
+
+  Bid { trip, arrival, tiles }
+}
+
+// Gives a robot its new route, on which it hangs `delivered` in place of `replaced`.
+fn Bookings.book(edit self, robot: Int, take route: Route, delivered: Pitch, replaced: Pitch?) {
+  // This route may count on another robot's shelving the chime, so that one can't now keep it.
+  for edit other in @robots {
+    if other.leftover?.pitch == delivered { other.leftover = none }
+  }
+
+  done = route.exchange_ends().reversed()
+  @robots[robot] = Robot { free_at: done[0] }
+  if replaced is some(pitch) {
+    @robots[robot].leftover = Leftover { pitch, taken_at: done[1] }
+    @shelved_at[Int(pitch)] = done[0]
+  }
+
+  @routes[robot] = route
+}

@@ -1,0 +1,75 @@
+import random
+import ../rules/pitch { Pitch }
+import ../rules/samples { floor_after, floor_of, plain_plan, tune_of }
+import ../rules/tune { Pace }
+
+const lone_robot = plain_plan.replace("R.R", "R..")
+
+test "a chime that's used again stays on its hammer" {
+  show = plan(floor_of(lone_robot), tune_of("CC.C", 3)).show
+  expect show.clunk_count() == 0 and show.tiles_driven() == 2
+}
+
+test "an often-used chime stays while others come and go" {
+  show = plan(floor_after([:add(:hammer)]), tune_of("CDCE CFCG", 12)).show
+  expect show.clunk_count() == 0
+  expect show.scenes[24..=96].all(scene => scene.place_of(:c) == :hung(27))
+}
+
+test "one robot can trade two chimes back and forth without going back to the shelves" {
+  show = plan(floor_of(lone_robot), tune_of("CGCG CGCG", 3)).show
+  expect show.clunk_count() == 0
+}
+
+test "a gentler tempo, another robot or a nearer shelf each mends a clunk" {
+  floor = floor_of(lone_robot)
+  tune = tune_of("CDe.", 6)
+  expect plan(floor, tune).misses == [none, none, some(Miss.too_late), none]
+
+  expect plan(floor_of(plain_plan), tune).show.clunk_count() == 0
+  expect plan(floor_of(lone_robot.replace("EFGABcde", "eFGABcdE")), tune).show.clunk_count() == 0
+  expect plan(floor, tune_of("CDG.", 6)).show.clunk_count() == 1
+  expect plan(floor, tune_of("CDG.", 10)).show.clunk_count() == 0
+}
+
+test "a shelf behind a crate is walled off" {
+  expect plan(floor_after([:stack(17)]), tune_of("GC..", 6)).misses[..2]
+    == [some(Miss.walled_off), none]
+}
+
+test "a robot that's parked in the only aisle is a jam" {
+  floor = floor_of("CDEFGABcdexxx R.R.Hxxxxxxxx" + "x".repeat(65))
+  expect plan(floor, tune_of("C...", 6)).misses[0] == :jammed
+}
+
+test "nobody moves for a tune of rests" {
+  expect plan(floor_of(plain_plan), tune_of("....", 6)).show.tiles_driven() == 0
+}
+
+// A show halts at an unsafe order, so this is what finds a planner that would cause a crash.
+test "on any floor, every order is carried out and just the promised notes ring" (
+  seed: u32,
+  pace: Pace,
+) {
+  set_time_limit(120s)
+  var rng = random.new(seed)
+  things = "CDEFGABcde"
+    + "H".repeat(1 + rng.below(4))
+    + "R".repeat(1 + rng.below(6))
+    + "x".repeat(rng.below(30))
+  var letters = things.pad_start(91, fill: '.').into_bytes()
+  rng.shuffle(edit letters)
+  floor = floor_of(letters.utf8_lossy())
+  tune = Tune { notes: List.filled_by(16, _ => Pitch.all.get(rng.below(12))), pace }
+
+  proposal = propose(floor, Distances(floor), tune, Policy.all[rng.below(Policy.all.size)])
+  show = Show(floor, tune, proposal.orders)
+  expect show.cues.map(cue => cue is :clunk(_)) == proposal.misses.map(miss => miss is not none)
+  for tick in 0..show.last_tick() {
+    orders = proposal.orders.map(list => list.get(tick) else :wait)
+    expect show.scenes[tick].after(floor, orders) == show.scenes[tick + 1]
+    expect Set.of(show.scenes[tick + 1].chimes).size == 10
+  }
+
+  expect show.scenes[show.last_tick()].robots == floor.tiles_with(:dock)
+}
