@@ -1,0 +1,18 @@
+// Where tiles are in the picture of the warehouse.
+import ../rules/tile { Tile, column_of, columns, row_of, rows }
+
+pub const tile_size = 60.0
+pub const wall = 16.0
+pub const width = F64(columns) * tile_size + 2.0 * wall
+pub const height = F64(rows) * tile_size + 2.0 * wall
+
+pub data Point { x: F64 = 0.0, y: F64 = 0.0 }
+
+pub fn center_of(tile: Tile) -> Point {
+  Point {
+    x: wall + (F64(column_of(tile)) + 0.5) * tile_size,
+    y: wall + (F64(row_of(tile)) + 0.5) * tile_size,
+  }
+}
+
+pub fn Point.transform(self) -> Text { "translate({@x.to_fixed(1)} {@y.to_fixed(1)})" }

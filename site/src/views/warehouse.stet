@@ -1,0 +1,62 @@
+// The picture of the warehouse.
+import ../rules/pitch { Pitch }
+import ../rules/tile { all_tiles }
+import ../state/workshop
+import ./geometry { center_of, height, tile_size, wall, width }
+import ./sprites
+
+pub view Warehouse() {
+  <svg id="floor" viewBox="0 0 {width} {height}" role="img" aria-label="Warehouse floor">
+    <sprites.Paints/>
+    <Ground/>
+    <Fixtures/>
+    <Performers/>
+  </svg>
+}
+
+view Ground() {
+  <pattern
+    id="slabs"
+    x={wall}
+    y={wall}
+    width={tile_size}
+    height={tile_size}
+    patternUnits="userSpaceOnUse"
+  >
+    <rect class="slab" x="1" y="1" width={tile_size - 2.0} height={tile_size - 2.0} rx="3"/>
+  </pattern>
+  <rect
+    x={wall}
+    y={wall}
+    width={width - 2.0 * wall}
+    height={height - 2.0 * wall}
+    fill="url(#slabs)"
+  />
+  for tile in workshop.design.floor.tiles_with(:hammer) {
+    <circle r="170" fill="url(#lamplight)" transform={center_of(tile).transform()}/>
+  }
+}
+
+view Fixtures() {
+  for tile in all_tiles {
+    match workshop.design.floor.fixtures[tile] {
+      :aisle | :hammer => {}
+      :crate => <sprites.Crate at={center_of(tile)}/>
+      :dock => <sprites.Dock at={center_of(tile)}/>
+      :shelf(pitch) => <sprites.Shelf pitch={pitch} at={center_of(tile)}/>
+    }
+  }
+  for i, tile in workshop.design.floor.tiles_with(:hammer) key i {
+    <sprites.Hammer number={i + 1} at={center_of(tile)}/>
+  }
+}
+
+view Performers() {
+  for tile in workshop.design.floor.tiles_with(:dock) { <sprites.Robot at={center_of(tile)}/> }
+  for pitch in Pitch.all {
+    <sprites.Chime pitch={pitch} at={center_of(workshop.design.floor.shelf_of(pitch))}/>
+  }
+  for tile in workshop.design.floor.tiles_with(:hammer) {
+    <sprites.Mallet at={center_of(tile)} angle={12.0}/>
+  }
+}
