@@ -5,10 +5,9 @@
 :root {
   --night: #0e121a;
   --panel: #181e2a;
+  --background: var(--night);
   --brass: #e9b949;
   --alarm: #ff6b6b;
   --panel-radius: 14px;
   --font-heading: "Iowan Old Style", "Palatino Linotype", Palatino, Georgia, serif;
 }
-
-body { background: var(--night) }

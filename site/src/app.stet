@@ -1,8 +1,14 @@
+import ./views/transport { Transport }
 import ./views/warehouse { Warehouse }
 
 view Page() {
   <div class="app dark">
     <header><h1>"Chimes " <i>"from the"</i> " Warehouse"</h1></header>
-    <main><Warehouse/></main>
+    <main>
+      <section class="stage" aria-label="Warehouse"><Warehouse/></section>
+      <aside>
+        <section class="panel" aria-label="Controls"><Transport/></section>
+      </aside>
+    </main>
   </div>
 }

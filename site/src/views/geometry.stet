@@ -16,3 +16,9 @@ pub fn center_of(tile: Tile) -> Point {
 }
 
 pub fn Point.transform(self) -> Text { "translate({@x.to_fixed(1)} {@y.to_fixed(1)})" }
+
+pub fn Point.toward(self, other: Point, share: F64) -> Point {
+  Point { x: @x + (other.x - @x) * share, y: @y + (other.y - @y) * share }
+}
+
+pub fn Point.raised(self, lift: F64) -> Point { Point { x: @x, y: @y - lift } }

@@ -1,8 +1,8 @@
 // The picture of the warehouse.
-import ../rules/pitch { Pitch }
 import ../rules/tile { all_tiles }
 import ../state/workshop
 import ./geometry { center_of, height, tile_size, wall, width }
+import ./performers { Performers }
 import ./sprites
 
 pub view Warehouse() {
@@ -48,15 +48,5 @@ view Fixtures() {
   }
   for i, tile in workshop.design.floor.tiles_with(:hammer) key i {
     <sprites.Hammer number={i + 1} at={center_of(tile)}/>
-  }
-}
-
-view Performers() {
-  for tile in workshop.design.floor.tiles_with(:dock) { <sprites.Robot at={center_of(tile)}/> }
-  for pitch in Pitch.all {
-    <sprites.Chime pitch={pitch} at={center_of(workshop.design.floor.shelf_of(pitch))}/>
-  }
-  for tile in workshop.design.floor.tiles_with(:hammer) {
-    <sprites.Mallet at={center_of(tile)} angle={12.0}/>
   }
 }

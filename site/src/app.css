@@ -1,0 +1,11 @@
+/* The floor shrinks with the window's height, so that the score shows below it. */
+.app { max-width: clamp(1120px, 180vh - 300px, 1560px); margin-inline: auto; padding: 0 16px 16px }
+
+header { display: flex; flex-wrap: wrap; align-items: center; gap: 4px 20px; padding-block: 8px }
+h1 { margin: 0; font-size: 1.35rem; color: var(--brass); white-space: nowrap }
+h1 i { color: var(--muted-foreground); font-weight: 400 }
+
+main { display: grid; grid-template-columns: minmax(0, 1fr) 330px; gap: 10px }
+aside { display: flex; flex-direction: column; gap: 10px }
+.stage, .panel { border-radius: var(--panel-radius); background: var(--panel) }
+.panel { padding: 12px 14px }

@@ -1,0 +1,49 @@
+import test_tabs { css, open_tab, role, wait }
+import ./driver { is_at }
+
+with test_tabs
+
+test "the robots load the hammers during the count-in, and the first note rings at one" {
+  tab = open_tab("/")
+  expect tab.texts(role(:timer)) == ["Ready"]
+  tab.click("Play")
+  wait(1500ms)
+  expect tab.texts(role(:timer)) == ["Music in 3…"] and tab.count(css(".ripple")) == 0
+  wait(2600ms)
+  expect tab.texts(role(:timer)) == ["Bar 1 of 8"]
+  expect is_at(tab, ".chime[data-pitch=e]", 4, 3) and is_at(tab, ".ripple", 4, 3)
+}
+
+test "Pause holds the show, and Rewind puts everything back" {
+  tab = open_tab("/")
+  tab.click("Play")
+  wait(7s)
+  tab.click("Pause")
+  wait(20s)
+  expect tab.texts(role(:timer)) == ["Bar 2 of 8"]
+  tab.click("Rewind")
+  expect tab.texts(role(:timer)) == ["Ready"] and is_at(tab, ".chime[data-pitch=g]", 10, 0)
+}
+
+test "the show ends with the robots at their docks, and Play starts it again" {
+  tab = open_tab("/")
+  tab.set_frame_rate(10)
+  tab.click("Play")
+  wait(30s)
+  expect tab.texts(role(:timer)) == ["Finished"]
+  expect is_at(tab, ".robot", 0, 2) and is_at(tab, ".robot", 12, 3)
+  tab.click("Play")
+  wait(500ms)
+  expect tab.texts(role(:timer)) == ["Music in 4…"]
+}
+
+test "a hidden tab takes up where it left off" {
+  tab = open_tab("/")
+  tab.click("Play")
+  wait(5s)
+  tab.hide()
+  wait(1m)
+  tab.show()
+  wait(100ms)
+  expect tab.texts(role(:timer)) == ["Bar 1 of 8"]
+}
