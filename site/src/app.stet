@@ -1,5 +1,8 @@
+import ./sound/speaker { Speaker, WebAudio }
 import ./views/transport { Transport }
 import ./views/warehouse { Warehouse }
+
+with Speaker = WebAudio {}
 
 view Page() {
   <div class="app dark">

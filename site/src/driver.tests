@@ -1,5 +1,7 @@
 // Steps and questions that the page tests share.
 import test_tabs { BrowserTab, css }
+import ./sound/sounds { Sound }
+import ./sound/speaker { Speaker }
 
 // The transform of something that's drawn in the middle of a tile.
 pub fn spot(column: Int, row: Int) -> Text { "translate({46 + 60 * column}.0 {46 + 60 * row}.0)" }
@@ -10,4 +12,25 @@ pub fn place_of(tab: BrowserTab, selector: Str) -> Text? {
 
 pub fn is_at(tab: BrowserTab, selector: Str, column: Int, row: Int) -> Bool {
   tab.count(css("{selector}[transform='{spot(column, row)}']")) == 1
+}
+
+pub data FakeSpeaker {}
+
+pub FakeSpeaker is Speaker {
+  fn wake(self) {}
+  fn play(self, _sound: Sound, _delay_seconds: F64) {}
+}
+
+// The notes that have been played so far, with an x for each clunk.
+pub fn heard() -> Text {
+  var notes = ""
+  for call in Speaker.play.calls {
+    match call.args.sound {
+      :chime(pitch) => notes.add(pitch.label)
+      :clunk => notes.add("x")
+      :latch => {}
+    }
+  }
+
+  notes
 }

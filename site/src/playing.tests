@@ -1,7 +1,8 @@
 import test_tabs { css, open_tab, role, wait }
-import ./driver { is_at }
+import ./driver { FakeSpeaker, is_at }
+import ./sound/speaker { Speaker }
 
-with test_tabs
+with test_tabs, Speaker = FakeSpeaker {}
 
 test "the robots load the hammers during the count-in, and the first note rings at one" {
   tab = open_tab("/")

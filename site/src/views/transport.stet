@@ -21,6 +21,14 @@ pub view Transport() {
     >
       <Icon name={icons.skip_back}/>
     </button>
+    <button
+      class="icon"
+      aria-label="Mute"
+      aria-pressed={playback.is_muted}
+      on.click={playback.toggle_mute()}
+    >
+      <Icon name={if playback.is_muted { icons.volume_x } else { icons.volume_2 }}/>
+    </button>
     <span class="muted" role="timer">{progress()}</span>
   </div>
 }

@@ -1,0 +1,68 @@
+// Plays sounds through Web Audio. It's behind a port so that tests can hear what the page plays.
+import browser
+import ./sounds { Sound }
+import ./synthesis
+
+pub port Speaker {
+  // A browser allows sound only once this has been called from a click or a key press.
+  wake()
+  play(sound: Sound, delay_seconds: F64)
+}
+
+pub data WebAudio {}
+
+type Room { context: AudioContext, input: GainNode }
+
+var room: Room? = none
+var buffers = Map<Sound, AudioBuffer>()
+
+pub WebAudio is Speaker {
+  fn wake(self) { open_room() }
+  fn play(self, sound: Sound, delay_seconds: F64) { start(sound, delay_seconds) }
+}
+
+action open_room() {
+  overlap if running
+
+  if @room is none and window.supports("AudioContext") { @room = build_room() }
+  opened = @room else return
+
+  // If the browser refuses, the show goes on in silence, and the next press asks again.
+  await opened.context.resume() catch _ { return }
+}
+
+fn build_room() -> Room {
+  context = AudioContext()
+  rate = context.sample_rate.to_int() else synthesis.sample_rate
+  echoes = [synthesis.room_echo(rate, 1), synthesis.room_echo(rate, 2)]
+  impulse = AudioBuffer(length: echoes[0].size, number_of_channels: 2, sample_rate: rate)
+  for channel, echo in echoes { impulse.copy_to_channel(echo, channel) }
+
+  input = GainNode(context, gain: 0.8)
+  send = GainNode(context, gain: 0.6)
+  reverb = ConvolverNode(context, buffer: impulse)
+  limiter = DynamicsCompressorNode(context, threshold: -6, knee: 6, ratio: 12)
+  input.connect(limiter)
+  input.connect(send)
+  send.connect(reverb)
+  reverb.connect(limiter)
+  limiter.connect(context.destination)
+  Room { context, input }
+}
+
+fn start(sound: Sound, delay_seconds: F64) {
+  opened = @room else return
+  when = opened.context.current_time + delay_seconds
+  source = AudioBufferSourceNode(opened.context, buffer: buffer_for(sound))
+  source.connect(opened.input)
+  source.start(when)
+}
+
+fn buffer_for(sound: Sound) -> AudioBuffer {
+  if @buffers.get(sound) is some(buffer) { return buffer }
+  samples = synthesis.samples_of(sound)
+  buffer = AudioBuffer(length: samples.size, sample_rate: synthesis.sample_rate)
+  buffer.copy_to_channel(samples, 0)
+  @buffers[sound] = buffer
+  buffer
+}
