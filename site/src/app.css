@@ -9,3 +9,4 @@ main { display: grid; grid-template-columns: minmax(0, 1fr) 330px; gap: 10px }
 aside { display: flex; flex-direction: column; gap: 10px }
 .stage, .panel { border-radius: var(--panel-radius); background: var(--panel) }
 .panel { padding: 12px 14px }
+.tune { grid-column: 1 / -1; padding: 4px 12px 8px 6px }

@@ -1,4 +1,6 @@
 import ./sound/speaker { Speaker, WebAudio }
+import ./views/score { Score }
+import ./views/settings { Settings }
 import ./views/transport { Transport }
 import ./views/warehouse { Warehouse }
 
@@ -10,8 +12,9 @@ view Page() {
     <main>
       <section class="stage" aria-label="Warehouse"><Warehouse/></section>
       <aside>
-        <section class="panel" aria-label="Controls"><Transport/></section>
+        <section class="panel" aria-label="Controls"><Transport/><Settings/></section>
       </aside>
+      <section class="panel tune" aria-label="Tune"><Score/></section>
     </main>
   </div>
 }

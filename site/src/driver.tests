@@ -34,3 +34,16 @@ pub fn heard() -> Text {
 
   notes
 }
+
+// The score as it's drawn, with a dot for each rest and an x for each note that's marked as missed.
+pub fn score(tab: BrowserTab) -> Text {
+  var text = ""
+  for number in 1..=tab.count(css(".beat")) {
+    beat = ".beat:nth-child({number})"
+    is_marked = tab.count(css("{beat}.missed .clunk")) == 1
+    written = tab.texts(css("{beat} [aria-pressed=true]"))
+    text.add(if is_marked { "x" } else { written.first() else "." })
+  }
+
+  text
+}

@@ -23,6 +23,10 @@ pub data Tune { notes: List<Pitch?>, pace: Pace }
 
 pub fn beats_per_minute(pace: Pace) -> Int { (60 * ticks_per_second + pace / 2) / pace }
 
+pub fn beat_name(beat: Int) -> Text {
+  "bar {beat / beats_per_bar + 1}, beat {beat % beats_per_bar + 1}"
+}
+
 pub fn Tune.tick_of(self, beat: Int) -> Int { lead_in + beat * @pace }
 
 // The tick at which the last beat is over.

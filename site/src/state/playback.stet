@@ -35,6 +35,19 @@ pub fn rewind() {
   @time = 0.0
 }
 
+// Jumps to the moment at which a beat is struck.
+pub fn go_to(beat: Int) {
+  @time = F64(workshop.design.tune.tick_of(beat))
+  audition(beat)
+}
+
+// Sounds one beat as it will be in the show, so a note that can't be delivered is a clunk here too.
+pub fn audition(beat: Int) {
+  sound = note_at(workshop.plan.show, workshop.design.tune.tick_of(beat)) else return
+  Speaker.wake()
+  play(sound, 0.0)
+}
+
 pub fn toggle_mute() { @is_muted = not @is_muted }
 
 task perform {

@@ -1,0 +1,28 @@
+#score { --row: clamp(19px, 2.4vh, 24px); overflow-x: auto; scroll-padding-left: 44px }
+.sheet { display: grid; grid-template-columns: 40px minmax(0, 1fr) }
+
+.keys { position: sticky; left: 0; z-index: 1; padding-top: 22px; background: var(--panel) }
+.keys span { display: block; padding-left: 10px; font-size: 12px; font-weight: 700; line-height: var(--row) }
+
+.beats { display: grid; grid-auto-flow: column; grid-auto-columns: minmax(0, 1fr) }
+.beat { display: flex; flex-direction: column }
+.beat.starts-bar { box-shadow: -1px 0 #ffffff30 }
+.beat.missed { background: #ff6b6b1c }
+.beat.now { background: #e9b94938 }
+
+button { display: grid; place-items: center; min-height: 0; padding: 0; font-size: 12px; line-height: 1; cursor: pointer }
+button:focus-visible { outline: 2px solid white; outline-offset: -1px }
+
+.ruler { height: 22px; color: var(--muted-foreground) }
+.ruler:hover { background: #ffffff18 }
+.missed .ruler { color: var(--alarm) }
+
+.cell { height: calc(var(--row) - 2px); margin: 1px 2px 1px 1px; border-radius: 4px; background: #ffffff0a; font-weight: 700 }
+.cell:nth-child(even) { background: #ffffff05 }
+.cell:hover { background: color-mix(in srgb, var(--pitch) 35%, transparent) }
+.cell[aria-pressed=true] { background: var(--pitch); color: var(--night) }
+.cell.clunk { background: #3a3036; color: #ffd0d0; border: 1.5px dashed var(--alarm) }
+.now .cell[aria-pressed=true]:not(.clunk) { box-shadow: 0 0 14px 2px var(--pitch) }
+
+@media (prefers-reduced-motion: no-preference) { #score { scroll-behavior: smooth } }
+@media (pointer: coarse) { #score { --row: 26px } }

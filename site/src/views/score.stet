@@ -1,0 +1,121 @@
+// The grid in which the tune is written, and on which each missed delivery is marked.
+import icons { Icon }
+import ../rules/pitch { Pitch, pitch_count }
+import ../rules/show { Cue }
+import ../rules/tune { beat_name, beats_per_bar }
+import ../state/playback
+import ../state/workshop
+
+// In pixels. A score that doesn't fit at this width scrolls.
+const least_beat_width = 22
+
+// The one cell that the Tab key stops at.
+var last_visited = (0, Pitch.c)
+live cursor = (min(@last_visited.0, workshop.design.tune.notes.size - 1), @last_visited.1)
+
+task follow_playback {
+  restart on playback.beat
+
+  if playback.is_playing {
+    Window.scroll("score", max(playback.beat - 4, 0) * least_beat_width, 0)
+  }
+}
+
+pub view Score() {
+  <div id="score">
+    <div
+      class="sheet"
+      style.min-width="{workshop.design.tune.notes.size * least_beat_width + 40}px"
+    >
+      <div class="keys">
+        for pitch in Pitch.all.reversed() { <span style.color={pitch.color}>{pitch.label}</span> }
+      </div>
+      <div class="beats" role="group" aria-label="Notes" on.keydown={press(event)}>
+        for beat, cue in workshop.plan.show.cues key beat {
+          <Beat beat={beat} cue={cue} is_now={beat == playback.beat}/>
+        }
+      </div>
+    </div>
+  </div>
+}
+
+view Beat(beat: Int, cue: Cue, is_now: Bool) {
+  live starts_bar = beat % beats_per_bar == 0
+
+  <div
+    class="beat"
+    class.starts-bar={@starts_bar}
+    class.missed={cue is :clunk(_)}
+    class.now={is_now}
+  >
+    <button
+      class="plain ruler"
+      tabindex="-1"
+      aria-label="Go to {beat_name(beat)}"
+      on.click={playback.go_to(beat)}
+    >
+      if cue is :clunk(_) {
+        <Icon name={icons.triangle_alert}/>
+      } else if @starts_bar {
+        "{beat / beats_per_bar + 1}"
+      } else {
+        "·"
+      }
+    </button>
+    for pitch in Pitch.all.reversed() { <Cell beat={beat} pitch={pitch} cue={cue}/> }
+  </div>
+}
+
+view Cell(beat: Int, pitch: Pitch, cue: Cue) {
+  live is_missed = cue == :clunk(pitch)
+  live is_written = @is_missed or (cue is :ring(rung, _) and rung == pitch)
+
+  <button
+    id="cell-{beat}-{pitch.name}"
+    class="plain cell"
+    class.clunk={@is_missed}
+    style.--pitch={pitch.color}
+    tabindex={if @cursor == (beat, pitch) { 0 } else { -1 }}
+    aria-label={"{pitch.label} in {beat_name(beat)}" + if @is_missed { ", a clunk" } else { "" }}
+    aria-pressed={@is_written}
+    on.focus={@last_visited = (beat, pitch)}
+    on.click={write(beat, if @is_written { none } else { pitch })}
+  >
+    if @is_written { {pitch.label} }
+  </button>
+}
+
+fn write(beat: Int, note: Pitch?) {
+  workshop.change(design => design.tune.notes[beat] = note)
+  playback.audition(beat)
+}
+
+fn press(event: KeyEvent) {
+  if event.ctrl or event.meta or event.alt { return }
+  (beat, pitch) = @cursor
+  match event.key {
+    "ArrowLeft" => visit(beat - 1, Int(pitch))
+    "ArrowRight" => visit(beat + 1, Int(pitch))
+    "ArrowUp" => visit(beat, Int(pitch) + 1)
+    "ArrowDown" => visit(beat, Int(pitch) - 1)
+    "Backspace" | "Delete" => write(beat, none)
+    else => {
+      typed = pitch_typed(event) else return
+      write(beat, typed)
+      visit(beat + 1, Int(typed))
+    }
+  }
+
+  event.prevent_default()
+}
+
+// Where two chimes have the same letter, Shift picks the higher.
+fn pitch_typed(event: KeyEvent) -> Pitch? {
+  named = Pitch.all.filter(pitch => pitch.label.first_bytes(1) == event.key.upper_ascii())
+  if event.shift { named.last() } else { named.first() }
+}
+
+fn visit(beat: Int, step: Int) {
+  @last_visited = (max(beat, 0), Pitch.all[step.clamp(0, pitch_count - 1)])
+  Window.focus("cell-{@cursor.0}-{@cursor.1.name}")
+}
