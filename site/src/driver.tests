@@ -6,10 +6,6 @@ import ./sound/speaker { Speaker }
 // The transform of something that's drawn in the middle of a tile.
 pub fn spot(column: Int, row: Int) -> Text { "translate({46 + 60 * column}.0 {46 + 60 * row}.0)" }
 
-pub fn place_of(tab: BrowserTab, selector: Str) -> Text? {
-  tab.attribute(css(selector), "transform")
-}
-
 pub fn is_at(tab: BrowserTab, selector: Str, column: Int, row: Int) -> Bool {
   tab.count(css("{selector}[transform='{spot(column, row)}']")) == 1
 }
@@ -46,4 +42,19 @@ pub fn score(tab: BrowserTab) -> Text {
   }
 
   text
+}
+
+pub fn point_at(tab: BrowserTab, column: Int, row: Int) {
+  tab.point_at(css("#floor"), F64(46 + 60 * column), F64(46 + 60 * row))
+}
+
+pub fn start_drag(tab: BrowserTab, from: (Int, Int), to: (Int, Int)) {
+  point_at(tab, from.0, from.1)
+  tab.pointer_down()
+  point_at(tab, to.0, to.1)
+}
+
+pub fn drag(tab: BrowserTab, from: (Int, Int), to: (Int, Int)) {
+  start_drag(tab, from, to)
+  tab.pointer_up()
 }

@@ -25,6 +25,8 @@ live end = F64(workshop.plan.show.last_tick() + afterglow)
 pub live is_over = @time >= @end
 
 pub fn toggle() {
+  // A gesture that went on would change the plan while it was being played.
+  workshop.finish_gesture()
   Speaker.wake()
   if @is_over { rewind() }
   @is_playing = not @is_playing
@@ -37,6 +39,7 @@ pub fn rewind() {
 
 // Jumps to the moment at which a beat is struck.
 pub fn go_to(beat: Int) {
+  workshop.finish_gesture()
   @time = F64(workshop.design.tune.tick_of(beat))
   audition(beat)
 }

@@ -1,17 +1,18 @@
 // The picture of the warehouse.
 import ../rules/tile { all_tiles }
 import ../state/workshop
+import ./floor_editor { FloorEditor }
 import ./geometry { center_of, height, tile_size, wall, width }
 import ./performers { Performers }
 import ./sprites
 
 pub view Warehouse() {
-  <svg id="floor" viewBox="0 0 {width} {height}" role="img" aria-label="Warehouse floor">
+  <FloorEditor>
     <sprites.Paints/>
     <Ground/>
     <Fixtures/>
     <Performers/>
-  </svg>
+  </FloorEditor>
 }
 
 view Ground() {
