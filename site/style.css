@@ -8,6 +8,7 @@
   --background: var(--night);
   --brass: #e9b949;
   --alarm: #ff6b6b;
+  --good: #7fe0a8;
   --panel-radius: 14px;
   --font-heading: "Iowan Old Style", "Palatino Linotype", Palatino, Georgia, serif;
 }

@@ -10,3 +10,4 @@ aside { display: flex; flex-direction: column; gap: 10px }
 .stage, .panel { border-radius: var(--panel-radius); background: var(--panel) }
 .panel { padding: 12px 14px }
 .tune { grid-column: 1 / -1; padding: 4px 12px 8px 6px }
+.report { display: flex; flex: 1; flex-direction: column; gap: 6px; outline: none }

@@ -1,4 +1,5 @@
 import ./sound/speaker { Speaker, WebAudio }
+import ./views/report { Report }
 import ./views/score { Score }
 import ./views/settings { Settings }
 import ./views/transport { Transport }
@@ -13,6 +14,7 @@ view Page() {
       <section class="stage" aria-label="Warehouse"><Warehouse/></section>
       <aside>
         <section class="panel" aria-label="Controls"><Transport/><Settings/></section>
+        <section class="panel report" aria-label="Deliveries" tabindex="-1"><Report/></section>
       </aside>
       <section class="panel tune" aria-label="Tune"><Score/></section>
     </main>

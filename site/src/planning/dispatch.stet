@@ -15,8 +15,8 @@ const head_start = 6
 // Why a chime wasn't delivered.
 pub table Miss | excuse: Str {
   walled_off   | "No aisle leads there"
-  too_late     | "No robot can get there in time"
-  jammed       | "Other robots are in the way"
+  too_late     | "Can't get there in time"
+  jammed       | "Robots are in the way"
 }
 
 // `misses` has an entry for each beat.

@@ -1,4 +1,5 @@
 // The picture of the warehouse.
+import ../rules/pitch { Pitch }
 import ../rules/tile { all_tiles }
 import ../state/workshop
 import ./floor_editor { FloorEditor }
@@ -12,6 +13,7 @@ pub view Warehouse() {
     <Ground/>
     <Fixtures/>
     <Performers/>
+    <Tallies/>
   </FloorEditor>
 }
 
@@ -49,5 +51,17 @@ view Fixtures() {
   }
   for i, tile in workshop.design.floor.tiles_with(:hammer) key i {
     <sprites.Hammer number={i + 1} at={center_of(tile)}/>
+  }
+}
+
+// Each shelf shows how many notes its chime misses.
+view Tallies() {
+  for pitch in Pitch.all {
+    missed = workshop.plan.show.cues.count(cue => cue == :clunk(pitch))
+    if missed == 0 { continue }
+    <g class="tally" transform={center_of(workshop.design.floor.shelf_of(pitch)).transform()}>
+      <circle cx="24" cy="-24" r="11"/>
+      <text x="24" y="-19.5">"{missed}"</text>
+    </g>
   }
 }

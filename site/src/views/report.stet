@@ -1,0 +1,72 @@
+// Says how the plan went, why each delivery was missed, and what would help.
+import ../planning/advice { Remedy, advise }
+import ../rules/tune { beat_name, beats_per_minute }
+import ../state/playback
+import ../state/workshop
+
+live notes = workshop.design.tune.note_count()
+live clunks = workshop.plan.show.clunk_count()
+
+// Advice takes several plans, so it waits until a drag is over.
+live offers = if workshop.pending is none { advise(workshop.design, @clunks) } else { [] }
+
+pub view Report() {
+  <div class="verdict" class.has-clunks={@clunks > 0}>
+    <h2 aria-live="polite">{verdict()}</h2>
+    if @notes > 0 {
+      <span class="muted">"{@notes - @clunks} of {@notes} delivered"</span>
+    }
+  </div>
+  if @notes == 0 {
+    <p class="muted">
+      "Click in the score below to write a tune, and the robots will work out the rest."
+    </p>
+  } else if @clunks == 0 {
+    <p class="muted">
+      "The whole show takes {workshop.plan.show.tiles_driven().with_noun("tile", "tiles")} of driving."
+    </p>
+  } else {
+    <Misses/>
+    <Remedies/>
+  }
+}
+
+fn verdict() -> Text {
+  if @notes == 0 { return "Nothing to deliver" }
+  if @clunks == 0 { "Every note rings" } else { @clunks.with_noun("clunk", "clunks") }
+}
+
+view Misses() {
+  <ul class="misses" aria-label="Missed deliveries">
+    for beat, cue in workshop.plan.show.cues key beat {
+      :clunk(pitch) = cue else continue
+      <li>
+        <button class="plain" on.click={playback.go_to(beat)}>
+          <b style.color={pitch.color}>{pitch.label}</b> " "
+          <span>{beat_name(beat)}</span> " "
+          <span class="muted">{workshop.plan.misses[beat]?.excuse else "Halted for safety"}</span>
+        </button>
+      </li>
+    }
+  </ul>
+}
+
+view Remedies() {
+  <div class="remedies" role="group" aria-label="What would help">
+    for i, offer in @offers key i {
+      <button on.click={workshop.change(design => offer.remedy.apply(edit design))}>
+        {label_of(offer.remedy)} " "
+        <small>
+          if offer.clunks_left == 0 { "no clunks left" } else { "{offer.clunks_left} left" }
+        </small>
+      </button>
+    }
+  </div>
+}
+
+fn label_of(remedy: Remedy) -> Text {
+  match remedy {
+    :slow_down(pace) => "Slow to {beats_per_minute(pace)}"
+    :add(equipment) => "+1 {equipment.name}"
+  }
+}
