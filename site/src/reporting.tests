@@ -38,3 +38,33 @@ test "a shelf that's walled in is reported, and no useless remedy is offered" {
   expect tab.texts(css(".misses .muted")) == List.filled(6, "No aisle leads there")
   expect tab.count(css(".remedies button")) == 0
 }
+
+test "the threads and lanes show where each chime goes" {
+  tab = open_tab("/")
+  for _ in 0..7 { tab.click("Remove the last bar") }
+  tab.click("G in bar 1, beat 4")
+
+  // That leaves E E F. The shelves are in columns 6 and 8, and the hammers in columns 4 and 8.
+  expect tab.texts(css(".lane")) == ["E", "F"] and tab.count(css(".thread")) == 2
+  for (pitch, from, to) in [("e", "M 406 46 ", " L 286 226"), ("f", "M 526 46 ", " L 526 226")] {
+    path = tab.attribute(css(".thread[data-pitch={pitch}]"), "d") else ""
+    expect path.starts_with(from) and path.ends_with(to)
+  }
+}
+
+test "a note has its chime in a lane below it just when it rings" {
+  tab = open_tab("/")
+  (notes, stays) = (css(".cell[aria-pressed=true]"), css(".lane span"))
+  (written, hung, spans) = (tab.texts(notes), tab.texts(stays), tab.bounding_boxes(stays))
+  var found = ""
+  for i, box in tab.bounding_boxes(notes) {
+    middle = box.x + box.width / 2.0
+    below = List.filled_by(
+      spans.size,
+      j => hung[j] == written[i] and 0.0 < middle - spans[j].x < spans[j].width,
+    )
+    found.add(if below.has(true) { written[i] } else { "x" })
+  }
+
+  expect found == "EEFGGFEDxCDEEDDEEFGGFEDxxDEDCC"
+}

@@ -3,6 +3,7 @@ import ../planning/planner
 import ../rules/design { Design }
 import ../rules/gesture { Gesture }
 import ../rules/songbook { Piece }
+import ../rules/stays { stays_in }
 import ../rules/tile { Tile }
 import ./playback
 
@@ -14,6 +15,7 @@ pub live design = with_gesture(@settled, @pending)
 
 // The plan is derived, so it can never be older than the design.
 pub live plan = planner.plan(@design.floor, @design.tune)
+pub live stays = stays_in(@plan.show)
 
 fn with_gesture(take design: Design, pending: Gesture?) -> Design {
   if pending is some(begun) { begun.apply(edit design.floor) }

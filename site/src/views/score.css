@@ -3,6 +3,7 @@
 
 .keys { position: sticky; left: 0; z-index: 1; padding-top: 22px; background: var(--panel) }
 .keys span { display: block; padding-left: 10px; font-size: 12px; font-weight: 700; line-height: var(--row) }
+.keys small { display: flex; align-items: center; gap: 2px; height: 16px; margin: 3px 0 0 8px; color: var(--brass); font-size: 11px }
 
 .beats { display: grid; grid-auto-flow: column; grid-auto-columns: minmax(0, 1fr) }
 .beat { display: flex; flex-direction: column }

@@ -5,6 +5,7 @@ import ../rules/show { Cue }
 import ../rules/tune { beat_name, beats_per_bar }
 import ../state/playback
 import ../state/workshop
+import ./lanes { Lanes }
 
 // In pixels. A score that doesn't fit at this width scrolls.
 const least_beat_width = 22
@@ -27,15 +28,25 @@ pub view Score() {
       class="sheet"
       style.min-width="{workshop.design.tune.notes.size * least_beat_width + 40}px"
     >
-      <div class="keys">
-        for pitch in Pitch.all.reversed() { <span style.color={pitch.color}>{pitch.label}</span> }
-      </div>
-      <div class="beats" role="group" aria-label="Notes" on.keydown={press(event)}>
-        for beat, cue in workshop.plan.show.cues key beat {
-          <Beat beat={beat} cue={cue} is_now={beat == playback.beat}/>
-        }
+      <RowLabels/>
+      <div>
+        <div class="beats" role="group" aria-label="Notes" on.keydown={press(event)}>
+          for beat, cue in workshop.plan.show.cues key beat {
+            <Beat beat={beat} cue={cue} is_now={beat == playback.beat}/>
+          }
+        </div>
+        <Lanes/>
       </div>
     </div>
+  </div>
+}
+
+view RowLabels() {
+  <div class="keys" aria-hidden="true">
+    for pitch in Pitch.all.reversed() { <span style.color={pitch.color}>{pitch.label}</span> }
+    for number in 1..=workshop.design.floor.count(:hammer) {
+      <small><Icon name={icons.gavel}/>"{number}"</small>
+    }
   </div>
 }
 

@@ -6,11 +6,13 @@ import ./floor_editor { FloorEditor }
 import ./geometry { center_of, height, tile_size, wall, width }
 import ./performers { Performers }
 import ./sprites
+import ./threads { Threads }
 
 pub view Warehouse() {
   <FloorEditor>
     <sprites.Paints/>
     <Ground/>
+    <Threads/>
     <Fixtures/>
     <Performers/>
     <Tallies/>
