@@ -5,9 +5,10 @@ header { display: flex; flex-wrap: wrap; align-items: center; gap: 4px 20px; pad
 h1 { margin: 0; font-size: 1.35rem; color: var(--brass); white-space: nowrap }
 h1 i { color: var(--muted-foreground); font-weight: 400 }
 
-main { display: grid; grid-template-columns: minmax(0, 1fr) 330px; gap: 10px }
+.bench { margin: 0; padding: 0; display: grid; grid-template-columns: minmax(0, 1fr) 330px; gap: 10px }
 aside { display: flex; flex-direction: column; gap: 10px }
 .stage, .panel { border-radius: var(--panel-radius); background: var(--panel) }
+.stage > p { margin: -6px 14px 8px; color: var(--muted-foreground); font-size: 0.8rem; text-align: center }
 .panel { padding: 12px 14px }
 .tune { grid-column: 1 / -1; padding: 4px 12px 8px 6px }
 .report { display: flex; flex: 1; flex-direction: column; gap: 6px; outline: none }

@@ -1,4 +1,7 @@
+import widgets/tabs
 import ./sound/speaker { Speaker, WebAudio }
+import ./state/workshop
+import ./views/pieces { Challenge, PieceTabs }
 import ./views/report { Report }
 import ./views/score { Score }
 import ./views/settings { Settings }
@@ -9,14 +12,29 @@ with Speaker = WebAudio {}
 
 view Page() {
   <div class="app dark">
-    <header><h1>"Chimes " <i>"from the"</i> " Warehouse"</h1></header>
-    <main>
-      <section class="stage" aria-label="Warehouse"><Warehouse/></section>
-      <aside>
-        <section class="panel" aria-label="Controls"><Transport/><Settings/></section>
-        <section class="panel report" aria-label="Deliveries" tabindex="-1"><Report/></section>
-      </aside>
-      <section class="panel tune" aria-label="Tune"><Score/></section>
-    </main>
+    <header>
+      <h1>"Chimes " <i>"from the"</i> " Warehouse"</h1>
+      <nav><PieceTabs/></nav>
+    </header>
+    <main><Bench/></main>
   </div>
+}
+
+view Bench() {
+  <tabs.Panel id="pieces" class="bench">
+    <section class="stage" aria-label="Warehouse">
+      <Warehouse/>
+      <p>
+        "Drag shelves, hammers and robots. Draw on the floor to stack crates, and on crates to clear them."
+      </p>
+    </section>
+    <aside>
+      <section class="panel" aria-label="Controls"><Transport/><Settings/></section>
+      <section class="panel report" aria-label="Deliveries" tabindex="-1">
+        <Report/>
+        if workshop.piece.has_challenge() { <Challenge/> }
+      </section>
+    </aside>
+    <section class="panel tune" aria-label="Tune"><Score/></section>
+  </tabs.Panel>
 }

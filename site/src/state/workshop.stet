@@ -1,4 +1,6 @@
 // The design that's being worked on, and the plan that follows from it.
+import json { Json }
+import storage
 import ../planning/planner
 import ../rules/design { Design }
 import ../rules/gesture { Gesture }
@@ -7,7 +9,20 @@ import ../rules/stays { stays_in }
 import ../rules/tile { Tile }
 import ./playback
 
-var settled = Piece.ode.original()
+// Each piece keeps its own draft, as a design's code.
+data Saved {
+  last_opened: Piece = :ode,
+  drafts: Map<Piece, Text> = Map(),
+  mastered: List<Piece> = [],
+}
+
+Saved is Json
+
+live saved = storage.slot("workshop", Saved {}, on.outside_change: catch_up())
+pub live mastered = @saved.value.mastered
+
+pub var piece = @saved.value.last_opened
+var settled = draft_of(@piece)
 pub var pending: Gesture? = none
 
 // This includes a gesture that's under way, so the clunks come and go as something is dragged.
@@ -22,10 +37,28 @@ fn with_gesture(take design: Design, pending: Gesture?) -> Design {
   design
 }
 
+pub fn draft_of(wanted: Piece) -> Design {
+  Design.from_code(@saved.value.drafts.get(wanted) else "") else wanted.original()
+}
+
+pub fn open(wanted: Piece) {
+  if wanted == @piece { return }
+  finish_gesture()
+  @piece = wanted
+  @saved.change(it => it.last_opened = wanted)
+  adopt(draft_of(wanted))
+}
+
+// Another tab has saved something, which may be this piece.
+fn catch_up() {
+  if draft_of(@piece) != @settled { adopt(draft_of(@piece)) }
+}
+
 pub fn change(make_change: fn(edit Design)) {
   var next = @design
   make_change(edit next)
   adopt(next)
+  save()
 }
 
 pub fn begin_gesture(tile: Tile) {
@@ -50,4 +83,13 @@ fn adopt(take next: Design) {
   playback.rewind()
   @pending = none
   @settled = next
+}
+
+fn save() {
+  (current, code) = (@piece, @settled.code())
+  is_mastered = current.is_mastered_by(@plan.show)
+  @saved.change(it => {
+    it.drafts[current] = copy code
+    if is_mastered and not it.mastered.has(current) { it.mastered.push(current) }
+  })
 }

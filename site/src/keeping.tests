@@ -1,0 +1,57 @@
+import test_tabs { css, open_blank_tab, open_tab, role, wait }
+import ./driver { FakeSpeaker, drag, score }
+import ./sound/speaker { Speaker }
+
+with test_tabs, Speaker = FakeSpeaker {}
+
+test "each piece keeps its own changes, through a reload" {
+  tab = open_tab("/")
+  tab.click("Add a robot")
+  tab.click("Your tune")
+  expect tab.is_visible("Nothing to deliver") and tab.count(css(".challenge")) == 0
+  tab.click("G in bar 1, beat 2")
+  tab.reload()
+  expect score(tab) == ".G.............."
+  tab.click("Ode to Joy")
+  expect tab.texts(css(".stepper b")) == ["90", "3", "8", "2"]
+}
+
+test "a better floor earns a lasting star, and another robot doesn't" {
+  tab = open_tab("/")
+  tab.click("Add a robot")
+  expect tab.count(css(".star, .met")) == 0
+  tab.click("Remove a robot")
+  drag(tab, (2, 0), (9, 0))
+  expect tab.texts(css(".challenge"))
+    == ["Challenge met! This floor rings the song at tempo 90 with 2 robots and 2 hammers."]
+  tab.click("Remove a robot")
+  tab.reload()
+  expect tab.count(css(".star")) == 1 and tab.count(css(".met")) == 0
+}
+
+test "two tabs keep each other's work, and one interrupts the other only for the same piece" {
+  (first, second) = (open_tab("/"), open_tab("/"))
+  first.click("Play")
+  second.click("Canon")
+  second.click("Add a hammer")
+  wait(500ms)
+  expect first.texts(role(:timer)) == ["Music in 4…"]
+  first.click("Canon")
+  first.click("Slower")
+  expect second.texts(css(".stepper b")) == ["72", "2", "7", "3"]
+}
+
+test "a damaged draft gives way to the original" {
+  tab = open_blank_tab()
+  tab.store(:local, "workshop", `{"last_opened":"canon","drafts":[["canon","RRR-CDEF-1"]]}`)
+  tab.visit("/")
+  expect tab.texts(css(".stepper b")) == ["90", "2", "7", "2"]
+}
+
+test "the page goes on working when nothing can be saved" {
+  tab = open_tab("/")
+  tab.set_storage_full(true)
+  tab.click("Add a robot")
+  tab.click("Add a robot")
+  expect tab.count(css(".robot")) == 4
+}

@@ -1,0 +1,12 @@
+import ./pitch { Pitch }
+import ./samples { Edit, floor_after, plain_plan }
+
+test "a design reads back from its code" (edits: [Edit], notes: [Pitch?; 8], pace: Pace) {
+  design = Design { floor: floor_after(edits), tune: Tune { notes: notes[..], pace } }
+  expect Design.from_code(design.code()) == design
+}
+
+test "a damaged code is refused" {
+  expect Design.from_code(plain_plan + "-CDEF-6") is not none
+  expect Design.from_code(plain_plan + each("", "-CDEF", "-CDE-6", "-CDEF-0", "-CDEF-6-6")) is none
+}
