@@ -4,6 +4,8 @@
 header { display: flex; flex-wrap: wrap; align-items: center; gap: 4px 20px; padding-block: 8px }
 h1 { margin: 0; font-size: 1.35rem; color: var(--brass); white-space: nowrap }
 h1 i { color: var(--muted-foreground); font-weight: 400 }
+nav { min-width: 0; margin-inline: auto }
+.tools { display: flex }
 
 .bench { margin: 0; padding: 0; display: grid; grid-template-columns: minmax(0, 1fr) 330px; gap: 10px }
 aside { display: flex; flex-direction: column; gap: 10px }

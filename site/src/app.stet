@@ -1,22 +1,29 @@
 import widgets/tabs
+import widgets/tooltips
 import ./sound/speaker { Speaker, WebAudio }
 import ./state/workshop
+import ./views/help { Help }
+import ./views/keys
 import ./views/pieces { Challenge, PieceTabs }
 import ./views/report { Report }
 import ./views/score { Score }
 import ./views/settings { Settings }
+import ./views/toolbar { Toolbar }
 import ./views/transport { Transport }
 import ./views/warehouse { Warehouse }
 
 with Speaker = WebAudio {}
 
 view Page() {
-  <div class="app dark">
+  <div class="app dark" on.keydown={keys.press(event)}>
     <header>
       <h1>"Chimes " <i>"from the"</i> " Warehouse"</h1>
       <nav><PieceTabs/></nav>
+      <div class="tools"><Toolbar/></div>
     </header>
     <main><Bench/></main>
+    <Help/>
+    <tooltips.Tooltips/>
   </div>
 }
 

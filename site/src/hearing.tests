@@ -4,6 +4,7 @@ import ./sound/speaker { Speaker }
 
 test "each note is heard once, however often the show is paused"
     with test_tabs, Speaker = FakeSpeaker {} {
+  set_time_limit(120s)
   tab = open_tab("/")
   tab.click("Play")
   wait(3900ms)

@@ -1,5 +1,5 @@
 import test_tabs { css, open_tab, role, wait }
-import ./driver { FakeSpeaker, is_at }
+import ./driver { FakeSpeaker, is_at, point_at, start_drag }
 import ./sound/speaker { Speaker }
 
 with test_tabs, Speaker = FakeSpeaker {}
@@ -47,4 +47,25 @@ test "a hidden tab takes up where it left off" {
   tab.show()
   wait(100ms)
   expect tab.texts(role(:timer)) == ["Bar 1 of 8"]
+}
+
+test "Space plays without erasing the note that has the focus, and the brackets step" {
+  tab = open_tab("/")
+  tab.press_in("E in bar 1, beat 1", "space")
+  expect tab.is_visible("Pause") and tab.is_visible("27 of 30 delivered")
+  for key in ["space", "[", "]", "]", "]", "["] { tab.press(key) }
+  expect tab.texts(css(".now [aria-pressed=true]")) == ["F"]
+  tab.press("r")
+  expect tab.texts(role(:timer)) == ["Ready"]
+  tab.press("?")
+  expect tab.is_visible(role(:dialog, "How it works"))
+}
+
+test "playing ends a drag, so that the plan can't change under the robots" {
+  tab = open_tab("/")
+  start_drag(tab, (2, 0), (9, 0))
+  tab.press("space")
+  point_at(tab, 9, 4)
+  tab.pointer_up()
+  expect tab.is_visible("Pause") and is_at(tab, ".shelf[data-pitch=c]", 9, 0)
 }

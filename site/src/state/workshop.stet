@@ -1,6 +1,7 @@
 // The design that's being worked on, and the plan that follows from it.
 import json { Json }
 import storage
+import extra/undo as versions
 import ../planning/planner
 import ../rules/design { Design }
 import ../rules/gesture { Gesture }
@@ -23,6 +24,7 @@ pub live mastered = @saved.value.mastered
 
 pub var piece = @saved.value.last_opened
 var settled = draft_of(@piece)
+pub var history = versions.History<Design>.new()
 pub var pending: Gesture? = none
 
 // This includes a gesture that's under way, so the clunks come and go as something is dragged.
@@ -46,19 +48,37 @@ pub fn open(wanted: Piece) {
   finish_gesture()
   @piece = wanted
   @saved.change(it => it.last_opened = wanted)
-  adopt(draft_of(wanted))
+  load()
 }
 
 // Another tab has saved something, which may be this piece.
 fn catch_up() {
-  if draft_of(@piece) != @settled { adopt(draft_of(@piece)) }
+  if draft_of(@piece) != @settled { load() }
 }
 
+fn load() {
+  @history.clear()
+  adopt(draft_of(@piece))
+}
+
+// Makes a change, as one step that can be undone.
 pub fn change(make_change: fn(edit Design)) {
   var next = @design
   make_change(edit next)
-  adopt(next)
-  save()
+  if next != @settled { @history.record(@settled) }
+  keep(next)
+}
+
+// During a gesture, that's the thing to undo.
+pub fn undo() {
+  if @pending is not none { return abandon_gesture() }
+  var next = @settled
+  if @history.undo(edit next) { keep(next) }
+}
+
+pub fn redo() {
+  var next = @settled
+  if @history.redo(edit next) { keep(next) }
 }
 
 pub fn begin_gesture(tile: Tile) {
@@ -85,7 +105,8 @@ fn adopt(take next: Design) {
   @settled = next
 }
 
-fn save() {
+fn keep(take next: Design) {
+  adopt(next)
   (current, code) = (@piece, @settled.code())
   is_mastered = current.is_mastered_by(@plan.show)
   @saved.change(it => {
