@@ -8,9 +8,9 @@ test "each missed delivery is listed, and counted at its shelf" {
   tab = open_tab("/")
   expect tab.texts(css(".verdict > *")) == ["3 clunks", "27 of 30 delivered"]
   expect tab.texts(css(".misses li")) == [
-    "C bar 3, beat 1 Can't get there in time",
-    "C bar 7, beat 1 Can't get there in time",
-    "C bar 7, beat 2 Can't get there in time",
+    "C bar 3, beat 1 Would arrive too late",
+    "C bar 7, beat 1 Would arrive too late",
+    "C bar 7, beat 2 Would arrive too late",
   ]
   expect tab.texts(css(".tally")) == ["3"] and is_at(tab, ".tally", 2, 0)
 }

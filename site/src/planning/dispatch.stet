@@ -15,7 +15,7 @@ const head_start = 6
 // Why a chime wasn't delivered.
 pub table Miss | excuse: Str {
   walled_off   | "No aisle leads there"
-  too_late     | "Can't get there in time"
+  too_late     | "Would arrive too late"
   jammed       | "Robots are in the way"
 }
 
@@ -120,6 +120,12 @@ fn Bookings.trip_for(self, robot: Int, pitch: Pitch, hammer: Hammer, due: Int) -
 }
 
 fn Bookings.estimate(self, take trip: Trip, hammer: Tile) -> Bid {
+  // A shelf that's set in a wall is close to both rooms, but a robot can't drive through it.
+  dock = @routes[trip.robot].dock()
+  if trip.stops.any(stop => @distances.between(dock, stop.tile) == unreachable) {
+    return Bid { trip, arrival: unreachable, tiles: unreachable }
+  }
+
   var tile = @routes[trip.robot].tile_at(trip.start), arrival = trip.start, tiles = 0
   for stop in trip.stops {
     leg = @distances.between(tile, stop.tile)

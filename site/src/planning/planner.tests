@@ -37,6 +37,11 @@ test "a shelf behind a crate is walled off" {
     == [some(Miss.walled_off), none]
 }
 
+test "a shelf that cuts the robot off from the hammer isn't taken for a jam" {
+  floor = floor_of("DEFGABcdexxxx R.C.Hxxxxxxxx" + "x".repeat(65))
+  expect plan(floor, tune_of("C...", 6)).misses[0] == :walled_off
+}
+
 test "a robot that's parked in the only aisle is a jam" {
   floor = floor_of("CDEFGABcdexxx R.R.Hxxxxxxxx" + "x".repeat(65))
   expect plan(floor, tune_of("C...", 6)).misses[0] == :jammed
