@@ -1,4 +1,6 @@
+import widgets/dialog
 import widgets/tabs
+import widgets/toasts
 import widgets/tooltips
 import ./sound/speaker { Speaker, WebAudio }
 import ./state/workshop
@@ -23,6 +25,8 @@ view Page() {
     </header>
     <main><Bench/></main>
     <Help/>
+    <dialog.ConfirmDialog/>
+    <toasts.ToastList/>
     <tooltips.Tooltips/>
   </div>
 }

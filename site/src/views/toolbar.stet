@@ -1,6 +1,7 @@
 // The buttons that act on the whole piece.
 import icons { Icon }
 import widgets/menus
+import ../state/sharing
 import ../state/workshop
 import ./help
 
@@ -22,6 +23,9 @@ pub view Toolbar() {
     on.click={workshop.redo()}
   >
     <Icon name={icons.redo_2}/>
+  </button>
+  <button class="ghost icon" aria-label="Copy a link" data-tip="Copy a link" on.click={sharing.copy_link()}>
+    <Icon name={icons.link}/>
   </button>
   <button class="ghost icon" aria-label="Help" data-tip="How it works" on.click={help.open()}>
     <Icon name={icons.info}/>
