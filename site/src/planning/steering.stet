@@ -1,4 +1,4 @@
-// Steers one robot around the others' routes, by an A* search over tiles and ticks.
+// Steers one robot around the others' routes, by a best-first search over tiles and ticks.
 import ../rules/floor { Floor }
 import ../rules/scene { Order }
 import ../rules/tile { Tile, are_adjacent, neighbors, tile_count }
@@ -16,7 +16,7 @@ pub data Trip { robot: Int, start: Int, stops: List<Stop> }
 type Node { tile: Tile, tick: Int, stops_made: Int, tiles_driven: Int, order: Order, parent: Int }
 
 // The best that could still come of a node, if no other robot got in the way.
-type Outlook { node: Int, finish: Int, tiles_in_all: Int, ticks_left: Int }
+type Outlook { node: Int, stops_made: Int, finish: Int, tiles_in_all: Int, ticks_left: Int }
 
 // Returns the robot's whole new route, or none if the trip can't be made in time.
 pub fn steer(floor: Floor, distances: Distances, routes: [Route], trip: Trip) -> Route? {
@@ -85,8 +85,11 @@ fn Node.after(self, order: Order, parent: Int) -> Node {
   child
 }
 
-// Among equally quick trips the shortest wins, so that a robot with time to spare stands still.
+// The search reconsiders how it made a stop only if it can't go on from there. Otherwise one delay
+// late in a trip would have it try every way of spending the time before. Among equally quick trips
+// the shortest wins, so that a robot with time to spare stands still.
 fn Outlook.is_better(self, other: Outlook) -> Bool {
+  if @stops_made != other.stops_made { return @stops_made > other.stops_made }
   if @finish != other.finish { return @finish < other.finish }
   if @tiles_in_all != other.tiles_in_all { return @tiles_in_all < other.tiles_in_all }
   if @ticks_left != other.ticks_left { return @ticks_left < other.ticks_left }
@@ -141,6 +144,7 @@ fn Search.offer(edit self, distances: Distances, trip: Trip, node: Node) {
   home = distances.between(tile, @dock)
   outlook = Outlook {
     node: @nodes.size,
+    stops_made: node.stops_made,
     finish: tick + home,
     tiles_in_all: node.tiles_driven + tiles_left + home,
     ticks_left: tiles_left + home + trip.stops.size - node.stops_made,

@@ -8,7 +8,7 @@ pub table Piece | title: Str       | pace: Pace | floor: Str | notes: Str {
   ode           | "Ode to Joy"     | 4          | hall       | "EEFG GFED CCDE EDD. EEFG GFED CCDE DCC."
   twinkle       | "Twinkle"        | 5          | far_wall   | "CCGG AAG. FFEE DDC. GGFF EED. GGFF EED. CCGG AAG. FFEE DDC."
   quarters      | "Big Ben"        | 6          | tower      | "FAGC ..FG AF.. AFGC ..CG AF.."
-  syne          | "Auld Lang Syne" | 4          | two_rooms  | "...C FEFA GFGA FFAc d..d cAAF GFGA FDDC F..."
+  syne          | "Auld Lang Syne" | 5          | two_rooms  | "...C FEFA GFGA FFAc d..d cAAF GFGA FDDC F..."
   canon         | "Canon"          | 4          | ring       | "edcB AGAB cBAG FEFD CEGF ECED C..."
   own           | "Your tune"      | 6          | studio     | ".... .... .... ...."
 }

@@ -17,10 +17,12 @@ test "no piece is mastered to begin with" (piece: Piece) {
 
 test "every challenge can be met" {
   expect masters(:ode, rearranged(:ode, [(2, 9)]))
-  expect masters(:twinkle, rearranged(:twinkle, [(54, 36), (78, 26)]))
-  expect masters(:quarters, rearranged(:quarters, [(72, 78), (12, 83), (0, 70)]))
-  expect masters(:syne, rearranged(:syne, [(26, 22), (58, 74), (52, 43), (12, 2)]))
-  expect masters(:canon, rearranged(:canon, [(38, 15), (64, 21), (81, 18), (9, 73), (21, 70)]))
+  expect masters(:twinkle, rearranged(:twinkle, [(54, 36), (62, 81), (28, 51)]))
+  expect masters(:quarters, rearranged(:quarters, [(78, 31), (12, 71), (0, 70)]))
+  expect masters(:syne, rearranged(:syne, [(22, 42), (1, 67), (12, 54)]))
+  expect masters(:canon, rearranged(:canon, [
+    (64, 15), (38, 83), (9, 33), (46, 82), (87, 31), (6, 80),
+  ]))
 }
 
 test "a slower tempo, more equipment or an easier tune doesn't count" {

@@ -24,7 +24,12 @@ pub view Toolbar() {
   >
     <Icon name={icons.redo_2}/>
   </button>
-  <button class="ghost icon" aria-label="Copy a link" data-tip="Copy a link" on.click={sharing.copy_link()}>
+  <button
+    class="ghost icon"
+    aria-label="Copy a link"
+    data-tip="Copy a link"
+    on.click={sharing.copy_link()}
+  >
     <Icon name={icons.link}/>
   </button>
   <button class="ghost icon" aria-label="Help" data-tip="How it works" on.click={help.open()}>
