@@ -1,4 +1,4 @@
-import test_tabs { css, open_tab, role }
+import test_tabs { css, open_tab, role, wait }
 import ./driver { FakeSpeaker, drag, heard, is_at }
 import ./sound/speaker { Speaker }
 
@@ -25,6 +25,7 @@ test "a miss in the list goes to its moment" {
 test "a remedy does what it promised" {
   tab = open_tab("/")
   (remedy, settings) = each(("+1 robot", "90 3 8 2"), ("Slow to 60", "60 2 8 2"))
+  wait(1s)
   tab.click("{remedy} no clunks left")
   expect tab.texts(css(".stepper b")).join(" ") == settings
   expect tab.texts(css(".verdict > *")) == ["Every note rings", "30 of 30 delivered"]
@@ -36,7 +37,19 @@ test "a shelf that's walled in is reported, and no useless remedy is offered" {
   tab.click("Add a robot")
   for tile in [(1, 0), (2, 1), (3, 0)] { drag(tab, tile, tile) }
   expect tab.texts(css(".misses .muted")) == List.filled(6, "No aisle leads there")
+  wait(1s)
   expect tab.count(css(".remedies button")) == 0
+}
+
+test "advice is withdrawn as soon as the design changes, and a partial remedy is exact too" {
+  tab = open_tab("/")
+  wait(1s)
+  expect tab.count(css(".remedies button")) == 3
+  tab.click("Canon")
+  expect tab.count(css(".remedies button")) == 0
+  wait(1s)
+  tab.click("+1 robot 2 left")
+  expect tab.count(css(".clunk")) == 2
 }
 
 test "the threads and lanes show where each chime goes" {

@@ -15,27 +15,14 @@ pub fn Remedy.apply(self, edit design: Design) {
   }
 }
 
-// The remedies that would leave fewer clunks than there are now.
-pub fn advise(design: Design, clunks: Int) -> List<Advice> {
-  if clunks == 0 { return [] }
-  var tried = Equipment.all.map(equipment => try_out(design, :add(equipment)))
-  if best_tempo(design) is some(advice) { tried.push(advice) }
-  tried.filter(advice => advice.clunks_left < clunks)
+// The remedies to try, in groups from each of which one is offered. The mildest come first.
+pub fn remedy_groups(design: Design) -> List<List<Remedy>> {
+  var tempos = List<Remedy>()
+  for pace in design.tune.pace + 1..=slowest_pace { tempos.push(:slow_down(pace)) }
+  [[:add(:robot)], [:add(:hammer)], tempos]
 }
 
-// Of the gentler tempos that leave the fewest clunks, this is the quickest.
-fn best_tempo(design: Design) -> Advice? {
-  var tried = List<Advice>()
-  for pace in design.tune.pace + 1..=slowest_pace {
-    advice = try_out(design, :slow_down(pace))
-    if advice.clunks_left == 0 { return advice }
-    tried.push(advice)
-  }
-
-  tried.min_by(advice => advice.clunks_left)
-}
-
-fn try_out(take design: Design, remedy: Remedy) -> Advice {
+pub fn try_out(take design: Design, remedy: Remedy) -> Advice {
   remedy.apply(edit design)
   Advice { remedy, clunks_left: plan(design.floor, design.tune).show.clunk_count() }
 }

@@ -1,14 +1,12 @@
 // Says how the plan went, why each delivery was missed, and what would help.
-import ../planning/advice { Remedy, advise }
+import ../planning/advice { Remedy }
 import ../rules/tune { beat_name, beats_per_minute }
+import ../state/adviser
 import ../state/playback
 import ../state/workshop
 
 live notes = workshop.design.tune.note_count()
 live clunks = workshop.plan.show.clunk_count()
-
-// Advice takes several plans, so it waits until a drag is over.
-live offers = if workshop.pending is none { advise(workshop.design, @clunks) } else { [] }
 
 pub view Report() {
   <div class="verdict" class.has-clunks={@clunks > 0}>
@@ -53,7 +51,7 @@ view Misses() {
 
 view Remedies() {
   <div class="remedies" role="group" aria-label="What would help">
-    for i, offer in @offers key i {
+    for i, offer in adviser.offers key i {
       <button on.click={workshop.change(design => offer.remedy.apply(edit design))}>
         {label_of(offer.remedy)} " "
         <small>

@@ -1,0 +1,41 @@
+// Tries out remedies in the background, since planning them all at once would hold up the page.
+import ../planning/advice { Advice, Remedy, remedy_groups, try_out }
+import ../rules/design { Design }
+import ./workshop
+
+// Advice is shown only for the design that it was worked out for.
+var advised: Design? = none
+var found = List<Advice>()
+pub live offers = if @advised == workshop.design { @found } else { [] }
+
+task find_offers {
+  run while workshop.pending is none
+  restart on workshop.design
+
+  await sleep(200ms)
+  design = workshop.design
+  var helpful = List<Advice>()
+  for group in remedy_groups(design) {
+    if await best_of(design, group) is some(best) { helpful.push(best) }
+  }
+
+  @advised = design
+  @found = helpful
+}
+
+// The first of the remedies that leave the fewest clunks, if that's fewer than there are now.
+fn best_of(design: Design, remedies: [Remedy]) -> Advice? {
+  var best: Advice? = none
+  var fewest = workshop.plan.show.clunk_count()
+  for remedy in remedies {
+    if fewest == 0 { break }
+    await sleep(1ms)
+    tried = try_out(design, remedy)
+    if tried.clunks_left < fewest {
+      fewest = tried.clunks_left
+      best = tried
+    }
+  }
+
+  best
+}
