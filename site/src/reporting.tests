@@ -1,4 +1,4 @@
-import test_tabs { css, open_tab, role, wait }
+import test_tabs { becomes_true, css, open_tab, role, wait }
 import ./driver { FakeSpeaker, drag, heard, is_at }
 import ./sound/speaker { Speaker }
 
@@ -80,4 +80,30 @@ test "a note has its chime in a lane below it just when it rings" {
   }
 
   expect found == "EEFGGFEDxCDEEDDEEFGGFEDxxDEDCC"
+}
+
+test "a hint is drawn on the floor, and following it meets the challenge" {
+  tab = open_tab("/")
+  tab.click("Suggest a move")
+  expect becomes_true(5s, () => tab.count(css(".hint-arrow")) == 1)
+  target = tab.attribute(css(".hint-arrow rect"), "transform") else ""
+  tab.click("Make the marked move no clunks left")
+  expect tab.count(css(":is(.shelf, .hammer, .dock)[transform='{target}']")) == 1
+  expect tab.count(css(".met")) == 1 and tab.count(css(".hint-arrow")) == 0
+}
+
+test "a change calls off the search for a hint" {
+  tab = open_tab("/")
+  tab.click("Canon")
+  tab.click("Suggest a move")
+  tab.click("Slower")
+  wait(5s)
+  expect tab.is_visible("Suggest a move") and tab.count(css(".hint-arrow")) == 0
+}
+
+test "the page says so when it finds no move that helps" {
+  tab = open_tab("/#CDEFGABcdexxxRxH{"x".repeat(75)}-C...-6")
+  tab.click("Suggest a move")
+  wait(1s)
+  expect tab.is_visible("Found no single move that helps")
 }

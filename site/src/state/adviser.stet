@@ -1,5 +1,5 @@
 // Tries out remedies in the background, since planning them all at once would hold up the page.
-import ../planning/advice { Advice, Remedy, remedy_groups, try_out }
+import ../planning/advice { Advice, Remedy, moves_to_try, remedy_groups, try_out }
 import ../rules/design { Design }
 import ./workshop
 
@@ -21,6 +21,25 @@ task find_offers {
 
   @advised = design
   @found = helpful
+}
+
+pub type Hint = unasked | looking | found(Advice) | stumped
+
+var hinted: Design? = none
+var latest_hint = Hint.unasked
+pub live hint = if @hinted == workshop.design { @latest_hint } else { Hint.unasked }
+
+pub fn ask_for_hint() {
+  @hinted = workshop.design
+  @latest_hint = :looking
+}
+
+task find_hint {
+  run while @hint == :looking
+
+  design = workshop.design
+  best = await best_of(design, moves_to_try(design))
+  @latest_hint = if best is some(move) { :found(move) } else { :stumped }
 }
 
 // The first of the remedies that leave the fewest clunks, if that's fewer than there are now.

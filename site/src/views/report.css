@@ -8,7 +8,3 @@ h2 { margin: 0; font-size: 1.3rem; color: var(--brass) }
 .misses button:hover { background: #ffffff12 }
 .misses b { width: 18px }
 .misses .muted { margin-inline-start: auto }
-
-.remedies { display: flex; min-height: 40px; gap: 6px }
-.remedies button { flex: 1; flex-direction: column; gap: 0; height: auto; padding: 5px 2px; font-size: 0.82rem; line-height: 1.2 }
-.remedies small { color: var(--good); font-size: 0.72rem }

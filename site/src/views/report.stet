@@ -1,9 +1,8 @@
 // Says how the plan went, why each delivery was missed, and what would help.
-import ../planning/advice { Remedy }
-import ../rules/tune { beat_name, beats_per_minute }
-import ../state/adviser
+import ../rules/tune { beat_name }
 import ../state/playback
 import ../state/workshop
+import ./remedies { Remedies }
 
 live notes = workshop.design.tune.note_count()
 live clunks = workshop.plan.show.clunk_count()
@@ -47,24 +46,4 @@ view Misses() {
       </li>
     }
   </ul>
-}
-
-view Remedies() {
-  <div class="remedies" role="group" aria-label="What would help">
-    for i, offer in adviser.offers key i {
-      <button on.click={workshop.change(design => offer.remedy.apply(edit design))}>
-        {label_of(offer.remedy)} " "
-        <small>
-          if offer.clunks_left == 0 { "no clunks left" } else { "{offer.clunks_left} left" }
-        </small>
-      </button>
-    }
-  </div>
-}
-
-fn label_of(remedy: Remedy) -> Text {
-  match remedy {
-    :slow_down(pace) => "Slow to {beats_per_minute(pace)}"
-    :add(equipment) => "+1 {equipment.name}"
-  }
 }

@@ -5,6 +5,7 @@ import ../state/workshop
 import ./floor_editor { FloorEditor }
 import ./geometry { center_of, height, tile_size, wall, width }
 import ./performers { Performers }
+import ./remedies { HintArrow }
 import ./sprites
 import ./threads { Threads }
 
@@ -16,6 +17,7 @@ pub view Warehouse() {
     <Fixtures/>
     <Performers/>
     <Tallies/>
+    <HintArrow/>
   </FloorEditor>
 }
 
