@@ -1,5 +1,5 @@
 /* The floor shrinks with the window's height, so that the score shows below it. */
-.app { max-width: clamp(1120px, 180vh - 300px, 1560px); margin-inline: auto; padding: 0 16px 16px }
+.app { max-width: clamp(1120px, 180vh - 300px, 1480px); margin-inline: auto; padding: 0 16px 16px }
 
 header { display: flex; flex-wrap: wrap; align-items: center; gap: 4px 20px; padding-block: 8px }
 h1 { margin: 0; font-size: 1.35rem; color: var(--brass); white-space: nowrap }
@@ -10,7 +10,26 @@ nav { min-width: 0; margin-inline: auto }
 .bench { margin: 0; padding: 0; display: grid; grid-template-columns: minmax(0, 1fr) 330px; gap: 10px }
 aside { display: flex; flex-direction: column; gap: 10px }
 .stage, .panel { border-radius: var(--panel-radius); background: var(--panel) }
+.stage { align-content: center; overflow: clip }
 .stage > p { margin: -6px 14px 8px; color: var(--muted-foreground); font-size: 0.8rem; text-align: center }
 .panel { padding: 12px 14px }
 .tune { grid-column: 1 / -1; padding: 4px 12px 8px 6px }
 .report { display: flex; flex: 1; flex-direction: column; gap: 6px; outline: none }
+
+@media (max-width: 1000px) {
+  nav { order: 1; width: 100% }
+  .tools { margin-inline-start: auto }
+}
+
+@media (max-width: 820px) {
+  .app { padding-inline: 8px }
+  header { column-gap: 0 }
+  .bench { grid-template-columns: minmax(0, 1fr) }
+  aside { display: contents }
+  .report { order: 1 }
+  .stage > p { margin-top: 0 }
+}
+
+@media (max-width: 500px) {
+  h1 { flex: 1; font-size: 1.1rem; line-height: 1.1; white-space: normal }
+}

@@ -36,7 +36,8 @@ view Bench() {
     <section class="stage" aria-label="Warehouse">
       <Warehouse/>
       <p>
-        "Drag shelves, hammers and robots. Draw on the floor to stack crates, and on crates to clear them."
+        "Robots must get each chime to a hammer in time for its note. "
+        "Drag things to move them, or draw crates to make aisles."
       </p>
     </section>
     <aside>

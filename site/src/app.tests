@@ -1,4 +1,4 @@
-import test_tabs { css, open_tab }
+import test_tabs { css, open_tab, wait }
 import ./driver { is_at }
 
 with test_tabs
@@ -10,4 +10,31 @@ test "the first screen shows the warehouse for Ode to Joy" {
   expect is_at(tab, ".shelf[data-pitch=d]", 4, 0) and is_at(tab, ".chime[data-pitch=d]", 4, 0)
   expect is_at(tab, ".robot", 0, 2) and is_at(tab, ".robot", 12, 3)
   expect is_at(tab, ".hammer", 4, 3) and is_at(tab, ".hammer", 8, 3)
+}
+
+test "the page fits a phone, a tablet and a laptop" {
+  tab = open_tab("/")
+  tab.click("Twinkle")
+  for width in [360, 850, 1280] {
+    tab.resize(width, 800)
+    expect not tab.overflows_horizontally(css("html"))
+  }
+}
+
+test "on a phone, a clunk scrolls into view before it's reached" {
+  tab = open_tab("/")
+  tab.resize(390, 800)
+  tab.set_reduced_motion(true)
+  tab.set_frame_rate(10)
+  tab.click("Play")
+
+  // That's three beats before the clunk that begins bar 7.
+  wait(18s)
+  mark = tab.bounding_box("C in bar 7, beat 1, a clunk")
+  expect 50.0 < mark.x < 350.0
+}
+
+test "the page survives aimless use" {
+  set_time_limit(120s)
+  open_tab("/").run_random_steps(60)
 }

@@ -48,7 +48,7 @@ test "advice is withdrawn as soon as the design changes, and a partial remedy is
   tab.click("Canon")
   expect tab.count(css(".remedies button")) == 0
   wait(1s)
-  tab.click("+1 robot 2 left")
+  tab.click("+1 robot 2 clunks left")
   expect tab.count(css(".clunk")) == 2
 }
 

@@ -1,4 +1,15 @@
-svg { display: block; width: 100%; border-radius: var(--panel-radius); cursor: cell; touch-action: none; user-select: none }
+svg {
+  display: block;
+  width: 100%;
+  overflow: visible;
+  border-radius: var(--panel-radius);
+  cursor: cell;
+  touch-action: none;
+  user-select: none;
+}
+
+svg :global(*) { pointer-events: none }
+svg:focus-visible { outline-offset: -2px }
 svg.can-grab { cursor: grab }
 svg.can-grab:active { cursor: grabbing }
 svg:focus:not(:focus-visible) { outline: none }

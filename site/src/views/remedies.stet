@@ -26,7 +26,11 @@ view Offer(offer: Advice) {
   <button on.click={workshop.change(design => offer.remedy.apply(edit design))}>
     "{label_of(offer.remedy)} "
     <small>
-      if offer.clunks_left == 0 { "no clunks left" } else { "{offer.clunks_left} left" }
+      if offer.clunks_left == 0 {
+        "no clunks left"
+      } else {
+        "{offer.clunks_left.with_noun("clunk", "clunks")} left"
+      }
     </small>
   </button>
 }

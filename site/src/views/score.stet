@@ -8,7 +8,7 @@ import ../state/workshop
 import ./lanes { Lanes }
 
 // In pixels. A score that doesn't fit at this width scrolls.
-const least_beat_width = 22
+const least_beat_width = 21
 
 // The one cell that the Tab key stops at.
 var last_visited = (0, Pitch.c)
@@ -18,7 +18,10 @@ task follow_playback {
   restart on playback.beat
 
   if playback.is_playing {
+    // Most of what shows is ahead of the beat, so that a mark is seen before it's reached.
     Window.scroll("score", max(playback.beat - 4, 0) * least_beat_width, 0)
+  } else if 0 <= playback.beat < workshop.design.tune.notes.size {
+    Window.scroll_into_view("ruler-{playback.beat}")
   }
 }
 
@@ -60,6 +63,7 @@ view Beat(beat: Int, cue: Cue, is_now: Bool) {
     class.now={is_now}
   >
     <button
+      id="ruler-{beat}"
       class="plain ruler"
       tabindex="-1"
       aria-label="Go to {beat_name(beat)}"
