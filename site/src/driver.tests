@@ -7,7 +7,7 @@ import ./sound/speaker { Speaker }
 pub fn spot(column: Int, row: Int) -> Text { "translate({46 + 60 * column}.0 {46 + 60 * row}.0)" }
 
 pub fn is_at(tab: BrowserTab, selector: Str, column: Int, row: Int) -> Bool {
-  tab.count(css("{selector}[transform='{spot(column, row)}']")) == 1
+  tab.count(css("#floor {selector}[transform='{spot(column, row)}']")) == 1
 }
 
 pub data FakeSpeaker {}

@@ -53,5 +53,5 @@ test "the page goes on working when nothing can be saved" {
   tab.set_storage_full(true)
   tab.click("Add a robot")
   tab.click("Add a robot")
-  expect tab.count(css(".robot")) == 4
+  expect tab.count(css("#floor .robot")) == 4
 }

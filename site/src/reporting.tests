@@ -107,3 +107,11 @@ test "the page says so when it finds no move that helps" {
   wait(1s)
   expect tab.is_visible("Found no single move that helps")
 }
+
+test "each robot takes a bow over the distance that it drives" {
+  // One robot goes 3 tiles to its hammer and back, one goes 1 tile and back, and one is walled in.
+  rows = ["CxxxxxxxDxxxx", "R...HxxxR.HxR", "xxxxxxxxxxxxx", "EFGABcdexxxxx", "x".repeat(39)]
+  tab = open_tab("/#{rows.join("")}-CD..-6")
+  expect tab.texts(css(".crew span")) == ["6 tiles", "2 tiles", "0 tiles"]
+  expect tab.is_visible("The whole show takes 8 tiles of driving.")
+}

@@ -49,7 +49,7 @@ test "the settings show what there is, and stop at their limits" {
   }
 
   expect tab.texts(css(".stepper")) == ["120 Tempo", "6 Robots", "16 Bars", "4 Hammers"]
-  expect [".robot", ".beat", ".hammer"].map(it => tab.count(css(it))) == [6, 64, 4]
+  expect ["#floor .robot", ".beat", ".hammer"].map(it => tab.count(css(it))) == [6, 64, 4]
   for button in ["Slower", "Remove a robot", "Remove the last bar", "Remove a hammer"] {
     while tab.is_enabled(button) { tab.click(button) }
   }

@@ -104,11 +104,13 @@ pub fn Show.last_tick(self) -> Int { @scenes.size - 1 }
 pub fn Show.clunk_count(self) -> Int { @cues.count(cue => cue is :clunk(_)) }
 
 pub fn Show.tiles_driven(self) -> Int {
+  List.filled_by(@floor.count(:dock), robot => @tiles_driven_by(robot)).sum()
+}
+
+pub fn Show.tiles_driven_by(self, robot: Int) -> Int {
   var total = 0
   for tick in 1..@scenes.size {
-    for robot, tile in @scenes[tick].robots {
-      if tile != @scenes[tick - 1].robots[robot] { total += 1 }
-    }
+    if @scenes[tick].robots[robot] != @scenes[tick - 1].robots[robot] { total += 1 }
   }
 
   total

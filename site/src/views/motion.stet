@@ -6,7 +6,7 @@ import ../rules/show { Cue, Show }
 import ../rules/tile { Tile }
 import ./geometry { Point, center_of, tile_size }
 
-const carrying_height = 21.0
+pub const carrying_height = 21.0
 
 // A hammer starts its swing this long before a beat, and the effects last this long after it.
 const windup = 2.0

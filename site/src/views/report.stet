@@ -2,6 +2,7 @@
 import ../rules/tune { beat_name }
 import ../state/playback
 import ../state/workshop
+import ./curtain_call { CurtainCall }
 import ./remedies { Remedies }
 
 live notes = workshop.design.tune.note_count()
@@ -22,6 +23,7 @@ pub view Report() {
     <p class="muted">
       "The whole show takes {workshop.plan.show.tiles_driven().with_noun("tile", "tiles")} of driving."
     </p>
+    <CurtainCall/>
   } else {
     <Misses/>
     <Remedies/>
