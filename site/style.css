@@ -6,9 +6,9 @@
   --night: #0e121a;
   --panel: #181e2a;
   --background: var(--night);
-  --popover: #1e2534;
-  --secondary: #2a3346;
-  --accent: #343f56;
+  --popover: light-dark(white, #1e2534);
+  --secondary: light-dark(white, #2a3346);
+  --accent: light-dark(white, #343f56);
   --brass: #e9b949;
   --alarm: #ff6b6b;
   --good: #7fe0a8;

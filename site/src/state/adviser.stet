@@ -49,7 +49,7 @@ fn best_of(design: Design, remedies: [Remedy]) -> Advice? {
   for remedy in remedies {
     if fewest == 0 { break }
     await sleep(1ms)
-    tried = try_out(design, remedy)
+    tried = try_out(copy design, remedy)
     if tried.clunks_left < fewest {
       fewest = tried.clunks_left
       best = tried

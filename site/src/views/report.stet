@@ -17,7 +17,7 @@ pub view Report() {
   </div>
   if @notes == 0 {
     <p class="muted">
-      "Click in the score below to write a tune, and the robots will work out the rest."
+      "Click in the score to write a tune, and the robots will work out the rest."
     </p>
   } else if @clunks == 0 {
     <p class="muted">
