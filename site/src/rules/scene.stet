@@ -97,7 +97,7 @@ fn robots_trade_tiles(before: [Tile], after: [Tile]) -> Bool {
 
 // A chime stays put, or passes between a robot and a hammer or its own shelf, while that robot
 // stands still on the next tile.
-pub fn is_moved_by_hand(floor: Floor, before: Scene, after: Scene, pitch: Pitch) -> Bool {
+fn is_moved_by_hand(floor: Floor, before: Scene, after: Scene, pitch: Pitch) -> Bool {
   match (before.place_of(pitch), after.place_of(pitch)) {
     (:hung(tile), :carried(robot)) | (:carried(robot), :hung(tile)) => {
       stand = before.robots.get(robot) else return false

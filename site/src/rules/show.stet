@@ -2,7 +2,7 @@
 // what a Show says, so the rules that are claimed here hold whatever the planner proposes.
 import ./floor { Floor }
 import ./pitch { Pitch }
-import ./scene { Order, Scene, is_moved_by_hand }
+import ./scene { Order, Place, Scene }
 import ./tile { Tile, are_adjacent }
 import ./tune { Tune }
 
@@ -44,7 +44,19 @@ spec fn is_fair_step(floor: Floor, before: Scene, after: Scene) -> Bool {
       (to == from or (are_adjacent(from, to) and floor.fixtures[to] is :aisle | :dock))
         and every b, other in before.robots { a == b or other != to or after.robots[b] != from }
     }
-    and every pitch: Pitch { is_moved_by_hand(floor, before, after, pitch) }
+    and every pitch: Pitch { stays_or_is_handed(before, after, pitch) }
+}
+
+spec fn stays_or_is_handed(before: Scene, after: Scene, pitch: Pitch) -> Bool {
+  (from, to) = (before.place_of(pitch), after.place_of(pitch))
+  from == to or is_within_reach(before, from, to) or is_within_reach(before, to, from)
+}
+
+spec fn is_within_reach(scene: Scene, hand: Place, hook: Place) -> Bool {
+  hand is :carried(robot)
+    and hook is :hung(tile)
+    and scene.robots.get(robot) is some(stand)
+    and are_adjacent(stand, tile)
 }
 
 spec fn is_true_cue(floor: Floor, scene: Scene, note: Pitch?, cue: Cue) -> Bool {
