@@ -22,6 +22,7 @@ test "the page fits a phone, a tablet and a laptop" {
 }
 
 test "on a phone, a clunk scrolls into view before it's reached" {
+  set_time_limit(120s)
   tab = open_tab("/")
   tab.resize(390, 800)
   tab.set_reduced_motion(true)

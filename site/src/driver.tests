@@ -3,6 +3,11 @@ import test_tabs { BrowserTab, css }
 import ./sound/sounds { Sound }
 import ./sound/speaker { Speaker }
 
+// A link to a show that's easy to work out by hand. One robot takes C three tiles to a hammer,
+// another takes D one tile, and a third is walled in.
+pub const two_errands =
+  "/#CxxxxxxxDxxxx" + "R...HxxxR.HxR" + "x".repeat(52) + "EFGABcdexxxxx-CD..-6"
+
 // The transform of something that's drawn in the middle of a tile.
 pub fn spot(column: Int, row: Int) -> Text { "translate({46 + 60 * column}.0 {46 + 60 * row}.0)" }
 

@@ -1,5 +1,5 @@
 import test_tabs { css, open_tab, role, wait }
-import ./driver { FakeSpeaker, is_at, point_at, start_drag }
+import ./driver { FakeSpeaker, is_at, point_at, spot, start_drag, two_errands }
 import ./sound/speaker { Speaker }
 
 with test_tabs, Speaker = FakeSpeaker {}
@@ -68,4 +68,34 @@ test "playing ends a drag, so that the plan can't change under the robots" {
   point_at(tab, 9, 4)
   tab.pointer_up()
   expect tab.is_visible("Pause") and is_at(tab, ".shelf[data-pitch=c]", 9, 0)
+}
+
+test "the robots, threads and mallets are drawn where the plan has them" {
+  tab = open_tab(two_errands)
+  tab.click("Play")
+
+  // In the fifth tick the first robot is hanging its chime, and the second is already home.
+  wait(750ms)
+  expect is_at(tab, ".robot", 3, 1) and is_at(tab, ".robot", 8, 1)
+  expect tab.attribute(css(".underway .taut"), "data-pitch") == "c"
+
+  tab.click("Pause")
+  for (beat, column) in [(1, 4), (2, 10)] {
+    tab.click("Go to bar 1, beat {beat}")
+    striking = tab.attribute(css(".mallet[transform*='rotate(0.0']"), "transform") else ""
+    expect striking.starts_with(spot(column, 1))
+  }
+}
+
+test "picking something up stops the show" {
+  tab = open_tab("/")
+  tab.click("Play")
+  wait(500ms)
+  start_drag(tab, (2, 0), (9, 0))
+  expect tab.texts(role(:timer)) == ["Ready"]
+}
+
+test "Play asks for sound during the click, when the browser allows it" {
+  open_tab("/").click("Play")
+  expect Speaker.wake.calls.size == 1
 }

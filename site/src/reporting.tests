@@ -1,5 +1,5 @@
 import test_tabs { becomes_true, css, open_tab, role, wait }
-import ./driver { FakeSpeaker, drag, heard, is_at }
+import ./driver { FakeSpeaker, drag, heard, is_at, two_errands }
 import ./sound/speaker { Speaker }
 
 with test_tabs, Speaker = FakeSpeaker {}
@@ -109,9 +109,7 @@ test "the page says so when it finds no move that helps" {
 }
 
 test "each robot takes a bow over the distance that it drives" {
-  // One robot goes 3 tiles to its hammer and back, one goes 1 tile and back, and one is walled in.
-  rows = ["CxxxxxxxDxxxx", "R...HxxxR.HxR", "xxxxxxxxxxxxx", "EFGABcdexxxxx", "x".repeat(39)]
-  tab = open_tab("/#{rows.join("")}-CD..-6")
+  tab = open_tab(two_errands)
   expect tab.texts(css(".crew span")) == ["6 tiles", "2 tiles", "0 tiles"]
   expect tab.is_visible("The whole show takes 8 tiles of driving.")
 }

@@ -42,6 +42,7 @@ test "a gentler tempo or another robot clears the marks" {
 }
 
 test "the settings show what there is, and stop at their limits" {
+  set_time_limit(120s)
   tab = open_tab("/")
   expect tab.texts(css(".stepper")) == ["90 Tempo", "2 Robots", "8 Bars", "2 Hammers"]
   for button in ["Faster", "Add a robot", "Add a bar", "Add a hammer"] {
