@@ -8,7 +8,7 @@
   --background: var(--night);
   --popover: light-dark(white, #1e2534);
   --secondary: light-dark(white, #242c3c);
-  --accent: light-dark(white, #293143);
+  --accent: light-dark(white, #283041);
   --brass: #e9b949;
   --alarm: #ff6b6b;
   --good: #7fe0a8;
