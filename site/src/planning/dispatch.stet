@@ -41,6 +41,8 @@ type Bookings {
   routes: List<Route>,
   // For each pitch, the tick from which its chime is back on its shelf.
   shelved_at: List<Int>,
+  // An entry for each beat that's been dealt with.
+  misses: List<Miss?> = [],
 }
 
 pub fn propose(floor: Floor, distances: Distances, tune: Tune, policy: Policy) -> Proposal {
@@ -54,9 +56,12 @@ pub fn propose(floor: Floor, distances: Distances, tune: Tune, policy: Policy) -
     shelved_at: List.filled(pitch_count, 0),
   }
 
-  var misses = List<Miss?>()
-  for beat in 0..tune.notes.size { misses.push(bookings.provide(tune, beat, policy)) }
-  Proposal { orders: bookings.routes.map(route => route.orders), misses }
+  for beat in 0..tune.notes.size {
+    miss = bookings.provide(tune, beat, policy)
+    bookings.misses.push(miss)
+  }
+
+  Proposal { orders: bookings.routes.map(route => route.orders), misses: bookings.misses }
 }
 
 // Sees that the beat's chime is at a hammer, or says why it can't be.
@@ -74,13 +79,21 @@ fn Bookings.provide(edit self, tune: Tune, beat: Int, policy: Policy) -> Miss? {
       soonest = min(soonest, bid.arrival)
       if bid.arrival > due { break }
       route = steer(@floor, @distances, @routes, bid.trip) else continue
-      @book(bid.trip.robot, route, pitch, @hammers[hammer].chime)
+      hung_at = @book(bid.trip.robot, route, pitch, @hammers[hammer].chime)
       @hammers[hammer].hold(pitch, due)
+      @cancel_misses(tune, pitch, hung_at)
       return none
     }
   }
 
   if soonest >= unreachable { :walled_off } else if soonest > due { :too_late } else { :jammed }
+}
+
+// A later booking can clear a jam, so a chime may come in time for a note that was given up.
+fn Bookings.cancel_misses(edit self, tune: Tune, pitch: Pitch, hung_at: Int) {
+  for beat in 0..@misses.size {
+    if tune.notes[beat] == pitch and hung_at <= tune.tick_of(beat) { @misses[beat] = none }
+  }
 }
 
 // A chime is left to ring for a tick after it's struck.
@@ -138,8 +151,15 @@ fn Bookings.estimate(self, take trip: Trip, hammer: Tile) -> Bid {
   Bid { trip, arrival, tiles }
 }
 
-// Gives a robot its new route, on which it hangs `delivered` in place of `replaced`.
-fn Bookings.book(edit self, robot: Int, take route: Route, delivered: Pitch, replaced: Pitch?) {
+// Gives a robot its new route, on which it hangs `delivered` in place of `replaced`. Returns the
+// tick from which it hangs there.
+fn Bookings.book(
+  edit self,
+  robot: Int,
+  take route: Route,
+  delivered: Pitch,
+  replaced: Pitch?,
+) -> Int {
   // This route may count on another robot's shelving the chime, so that one can't now keep it.
   for edit other in @robots {
     if other.leftover?.pitch == delivered { other.leftover = none }
@@ -153,4 +173,5 @@ fn Bookings.book(edit self, robot: Int, take route: Route, delivered: Pitch, rep
   }
 
   @routes[robot] = route
+  if replaced is none { done[0] } else { done[1] }
 }

@@ -1,7 +1,5 @@
-import random
-import ../rules/pitch { Pitch }
-import ../rules/samples { floor_after, floor_of, plain_plan, tune_of }
-import ../rules/tune { Pace }
+import ../rules/design { Design }
+import ../rules/samples { design_of, floor_after, floor_of, plain_plan, random_design, tune_of }
 
 const lone_robot = plain_plan.replace("R.R", "R..")
 
@@ -52,22 +50,9 @@ test "nobody moves for a tune of rests" {
 }
 
 // A show halts at an unsafe order, so this is what finds a planner that would cause a crash.
-test "on any floor, every order is carried out and just the promised notes ring" (
-  seed: u32,
-  pace: Pace,
-) {
-  set_time_limit(120s)
-  var rng = random.new(seed)
-  things = "CDEFGABcde"
-    + "H".repeat(1 + rng.below(4))
-    + "R".repeat(1 + rng.below(6))
-    + "x".repeat(rng.below(30))
-  var letters = things.pad_start(91, fill: '.').into_bytes()
-  rng.shuffle(edit letters)
-  floor = floor_of(letters.utf8_lossy())
-  tune = Tune { notes: List.filled_by(16, _ => Pitch.all.get(rng.below(12))), pace }
-
-  proposal = propose(floor, Distances(floor), tune, Policy.all[rng.below(Policy.all.size)])
+fn expect_promises_kept(design: Design, policy: Policy) {
+  (floor, tune) = (design.floor, design.tune)
+  proposal = propose(floor, Distances(floor), tune, policy)
   show = Show(floor, tune, proposal.orders)
   expect show.cues.map(cue => cue is :clunk(_)) == proposal.misses.map(miss => miss is not none)
   for tick in 0..show.last_tick() {
@@ -77,4 +62,20 @@ test "on any floor, every order is carried out and just the promised notes ring"
   }
 
   expect show.scenes[show.last_tick()].robots == floor.tiles_with(:dock)
+}
+
+test "on any floor, every order is carried out and just the promised notes ring" (
+  seed: u32,
+  policy: Policy,
+) {
+  set_time_limit(120s)
+  expect_promises_kept(random_design(seed), policy)
+}
+
+// G is jammed for bar 2, beat 4. But once the next note's robot has set off, the way is clear, and
+// G is brought for bar 3 with time to spare.
+test "a note isn't missed if its chime comes early for a later one" (policy: Policy) {
+  floor =
+    "...eA....R..G.....xx.......xE..c.F.....dR......H....x.....DB.......R...R.....HR.x....CR...."
+  expect_promises_kept(design_of("{floor}-dededcdGEGGdBcAG-9"), policy)
 }

@@ -1,5 +1,8 @@
 // Floors and tunes that several files' tests use.
+import random
+import ./design { Design }
 import ./floor { Equipment, Floor }
+import ./pitch { Pitch }
 import ./tile { Tile }
 import ./tune { Pace, Tune }
 
@@ -7,6 +10,23 @@ pub fn floor_of(text: Str) -> Floor { Floor.parse(text) else panic("not a floor:
 
 pub fn tune_of(text: Str, pace: Pace) -> Tune {
   Tune.parse(text, pace) else panic("not a tune: {text}")
+}
+
+pub fn design_of(code: Str) -> Design { Design.from_code(code) else panic("not a design: {code}") }
+
+// Things are strewn over the floor, among anything from no crates to so many that it falls apart
+// into rooms. The tune has any length and tempo.
+pub fn random_design(seed: u32) -> Design {
+  var rng = random.new(seed)
+  things = "CDEFGABcde"
+    + "H".repeat(1 + rng.below(4))
+    + "R".repeat(1 + rng.below(6))
+    + "x".repeat(rng.below(30))
+  var letters = things.pad_start(91, fill: '.').into_bytes()
+  rng.shuffle(edit letters)
+  beats = 4 * (1 + rng.below(16))
+  notes = List.filled_by(beats, _ => Pitch.all.get(rng.below(12)))
+  Design { floor: floor_of(letters.utf8_lossy()), tune: Tune { notes, pace: 3 + rng.below(10) } }
 }
 
 pub const plain_plan = """
