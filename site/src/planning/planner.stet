@@ -12,12 +12,18 @@ pub data Plan { show: Show, misses: List<Miss?> }
 pub fn plan(floor: Floor, tune: Tune) -> Plan {
   claim result.show.floor == floor and result.show.tune == tune
 
-  distances = Distances(floor)
-  proposals = Policy.all.map(policy => propose(floor, distances, tune, policy))
-  best = proposals.min_by(proposal => {
-    drives = proposal.orders.sum(orders => orders.count(order => order is :drive(_)))
-    (proposal.misses.count(miss => miss is not none), drives)
-  }) else panic("there are policies")
+  // No policy would have fewer clunks, going by what's heard and not by what it promised.
+  claim every policy in Policy.all {
+    result.show.clunk_count() <= plan_by(floor, Distances(floor), tune, policy).show.clunk_count()
+  }
 
-  Plan { show: Show(floor, tune, best.orders), misses: best.misses }
+  distances = Distances(floor)
+  plans = Policy.all.map(policy => plan_by(floor, distances, tune, policy))
+  plans.min_by(it => (it.show.clunk_count(), it.show.tiles_driven()))
+    else panic("there are policies")
+}
+
+fn plan_by(floor: Floor, distances: Distances, tune: Tune, policy: Policy) -> Plan {
+  proposal = propose(floor, distances, tune, policy)
+  Plan { show: Show(floor, tune, proposal.orders), misses: proposal.misses }
 }
