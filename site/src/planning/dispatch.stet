@@ -15,6 +15,7 @@ const head_start = 6
 // Why a chime wasn't delivered.
 pub table Miss | excuse: Str {
   walled_off   | "No aisle leads there"
+  occupied     | "No way to clear a hammer"
   too_late     | "Would arrive too late"
   jammed       | "Robots are in the way"
 }
@@ -46,8 +47,18 @@ type Bookings {
 }
 
 pub fn propose(floor: Floor, distances: Distances, tune: Tune, policy: Policy) -> Proposal {
+  var bookings = Bookings(floor, distances)
+  for beat in 0..tune.notes.size {
+    miss = bookings.provide(tune, beat, policy)
+    bookings.misses.push(miss)
+  }
+
+  Proposal { orders: bookings.orders(), misses: bookings.misses }
+}
+
+fn Bookings.new(floor: Floor, distances: Distances) -> Bookings {
   docks = floor.tiles_with(:dock)
-  var bookings = Bookings {
+  Bookings {
     floor,
     distances,
     hammers: floor.tiles_with(:hammer).map(tile => Hammer { tile }),
@@ -55,14 +66,9 @@ pub fn propose(floor: Floor, distances: Distances, tune: Tune, policy: Policy) -
     routes: docks.map(dock => Route(dock)),
     shelved_at: List.filled(pitch_count, 0),
   }
-
-  for beat in 0..tune.notes.size {
-    miss = bookings.provide(tune, beat, policy)
-    bookings.misses.push(miss)
-  }
-
-  Proposal { orders: bookings.routes.map(route => route.orders), misses: bookings.misses }
 }
+
+fn Bookings.orders(self) -> List<List<Order>> { @routes.map(route => route.orders) }
 
 // Sees that the beat's chime is at a hammer, or says why it can't be.
 fn Bookings.provide(edit self, tune: Tune, beat: Int, policy: Policy) -> Miss? {
@@ -73,12 +79,15 @@ fn Bookings.provide(edit self, tune: Tune, beat: Int, policy: Policy) -> Miss? {
     return none
   }
 
-  var soonest = unreachable
+  var failed = List<Trip>()
   for hammer in policy.choices(tune, beat, @hammers.map(it => it.chime)) {
     for bid in @bids(pitch, @hammers[hammer], due) {
-      soonest = min(soonest, bid.arrival)
       if bid.arrival > due { break }
-      route = steer(@floor, @distances, @routes, bid.trip) else continue
+      route = steer(@floor, @distances, @routes, bid.trip) else {
+        failed.push(bid.trip)
+        continue
+      }
+
       hung_at = @book(bid.trip.robot, route, pitch, @hammers[hammer].chime)
       @hammers[hammer].hold(pitch, due)
       @cancel_misses(tune, pitch, hung_at)
@@ -86,7 +95,32 @@ fn Bookings.provide(edit self, tune: Tune, beat: Int, policy: Policy) -> Miss? {
     }
   }
 
-  if soonest >= unreachable { :walled_off } else if soonest > due { :too_late } else { :jammed }
+  @reason(pitch, failed)
+}
+
+// Why a chime can't be delivered, given the trips that looked quick enough and still failed.
+fn Bookings.reason(self, pitch: Pitch, failed: [Trip]) -> Miss {
+  shelf = @floor.shelf_of(pitch)
+  reached = @hammers.filter(hammer => @has_robot_for([shelf, hammer.tile]))
+  if reached.is_empty() { return :walled_off }
+
+  // A hammer that's set in a wall may hold a chime whose shelf is in the other room.
+  can_clear = reached.any(hammer => {
+    @has_robot_for([shelf, hammer.tile, @floor.shelf_of(hammer.chime else pitch)])
+  })
+
+  if not can_clear { return :occupied }
+
+  // A bid leaves out the way round a shelf, so a trip can fail with nobody in its way.
+  if failed.any(trip => @could_make_alone(trip)) { :jammed } else { :too_late }
+}
+
+fn Bookings.has_robot_for(self, tiles: [Tile]) -> Bool {
+  @routes.any(route => tiles.all(tile => @distances.between(route.dock(), tile) != unreachable))
+}
+
+fn Bookings.could_make_alone(self, trip: Trip) -> Bool {
+  steer(@floor, @distances, [@routes[trip.robot]], Trip { ..trip, robot: 0 }) is not none
 }
 
 // A later booking can clear a jam, so a chime may come in time for a note that was given up.

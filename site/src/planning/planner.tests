@@ -45,6 +45,18 @@ test "a robot that's parked in the only aisle is a jam" {
   expect plan(floor, tune_of("C...", 6)).misses[0] == :jammed
 }
 
+test "a long way round a shelf isn't taken for a jam" {
+  floor = floor_of(".........RC.H .xxxxxxxxxx.x ............x DEFGABcdexxxx" + "x".repeat(39))
+  expect plan(floor, tune_of("C...", 6)).misses[0] == :too_late
+}
+
+test "a hammer that was loaded from another room isn't taken for a wall" {
+  floor = floor_of("EFGABcdexxxxx xxxxxxxxxxxxx CRHRDxxxxxxxx" + "x".repeat(52))
+  expect plan(floor, tune_of("CDE.", 6)).misses
+    == [none, some(Miss.occupied), some(Miss.walled_off), none]
+  expect plan(floor, tune_of(".D..", 6)).show.clunk_count() == 0
+}
+
 test "nobody moves for a tune of rests" {
   expect plan(floor_of(plain_plan), tune_of("....", 6)).show.tiles_driven() == 0
 }
