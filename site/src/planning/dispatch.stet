@@ -79,23 +79,40 @@ fn Bookings.provide(edit self, tune: Tune, beat: Int, policy: Policy) -> Miss? {
     return none
   }
 
-  var failed = List<Trip>()
+  var failed = List<(Int, Trip)>()
   for hammer in policy.choices(tune, beat, @hammers.map(it => it.chime)) {
     for bid in @bids(pitch, @hammers[hammer], due) {
       if bid.arrival > due { break }
-      route = steer(@floor, @distances, @routes, bid.trip) else {
-        failed.push(bid.trip)
-        continue
-      }
-
-      hung_at = @book(bid.trip.robot, route, pitch, @hammers[hammer].chime)
-      @hammers[hammer].hold(pitch, due)
-      @cancel_misses(tune, pitch, hung_at)
-      return none
+      if @deliver(tune, pitch, due, hammer, bid.trip) { return none }
+      failed.push((hammer, bid.trip))
     }
   }
 
-  @reason(pitch, failed)
+  // Before the note is given up, a robot that was to wait at home tries setting off at once.
+  for edit (hammer, trip) in failed {
+    free_at = @robots[trip.robot].free_at
+    if trip.start <= free_at { continue }
+    trip.start = free_at
+    if @deliver(tune, pitch, due, hammer, trip) { return none }
+  }
+
+  @reason(pitch, failed.map(((_, trip)) => trip))
+}
+
+// Books the trip, or returns false if there's no way to make it in time.
+fn Bookings.deliver(
+  edit self,
+  tune: Tune,
+  pitch: Pitch,
+  due: Int,
+  hammer: Int,
+  trip: Trip,
+) -> Bool {
+  route = steer(@floor, @distances, @routes, trip) else return false
+  hung_at = @book(trip.robot, route, pitch, @hammers[hammer].chime)
+  @hammers[hammer].hold(pitch, due)
+  @cancel_misses(tune, pitch, hung_at)
+  true
 }
 
 // Why a chime can't be delivered, given the trips that looked quick enough and still failed.

@@ -45,9 +45,16 @@ test "a robot that's parked in the only aisle is a jam" {
   expect plan(floor, tune_of("C...", 6)).misses[0] == :jammed
 }
 
+// C's shelf is beside the robot and close to the hammer, but the aisle between them is 24 tiles.
+const long_way_round = ".........RC.H .xxxxxxxxxx.x ............x DEFGABcdexxxx" + "x".repeat(39)
+
 test "a long way round a shelf isn't taken for a jam" {
-  floor = floor_of(".........RC.H .xxxxxxxxxx.x ............x DEFGABcdexxxx" + "x".repeat(39))
-  expect plan(floor, tune_of("C...", 6)).misses[0] == :too_late
+  expect plan(floor_of(long_way_round), tune_of("C...", 6)).misses[0] == :too_late
+}
+
+test "a robot with time to spare doesn't wait at home until it's too late" {
+  tune = tune_of(".D.. .... .... .... ...D C...", 6)
+  expect plan(floor_of(long_way_round), tune).show.clunk_count() == 0
 }
 
 test "a hammer that was loaded from another room isn't taken for a wall" {
