@@ -1,0 +1,46 @@
+import ../rules/design { Design }
+import ../rules/samples { random_design }
+import ../rules/show { Show }
+import ../rules/songbook { Piece }
+import ./plain_search { true_miss }
+
+// Books a tune a beat at a time, and has the plain search try each note that's given up.
+fn checked_misses(design: Design, policy: Policy) -> List<Miss> {
+  (floor, tune) = (design.floor, design.tune)
+  distances = Distances(floor)
+  reported = propose(floor, distances, tune, policy).misses
+  var bookings = Bookings(floor, distances)
+  for beat in 0..tune.notes.size {
+    miss = bookings.provide(tune, beat, policy)
+    if miss is not none {
+      expect miss == true_miss(Show(floor, tune, bookings.orders()), beat)
+    }
+
+    // A later booking may mend a miss, but doesn't change its reason.
+    expect reported[beat] == miss or reported[beat] is none
+  }
+
+  reported.filter_map(miss => miss)
+}
+
+test "on any floor, a note is missed only if no robot can bring it, and for a true reason" (
+  seed: u32,
+  policy: Policy,
+) {
+  set_time_limit(120s)
+  _ = checked_misses(random_design(seed), policy)
+}
+
+test "the songs' clunks have true reasons" (piece: Piece, policy: Policy) {
+  expect checked_misses(piece.original(), policy).is_empty() == (piece == :own)
+}
+
+test "the generated floors have every kind of miss" {
+  set_time_limit(120s)
+  var seen = Set<Miss>()
+  for seed in 0..100 {
+    for miss in checked_misses(random_design(u32(seed)), :keep_soonest) { seen.add(miss) }
+  }
+
+  expect seen == Set.of(Miss.all)
+}
