@@ -11,8 +11,8 @@ pub type Fixture = aisle | crate | shelf(Pitch) | hammer | dock
 pub type Floor { pub readonly fixtures: List<Fixture> } where fixtures.size == tile_count
   // There's one shelf for each chime, only a few hammers, and always a robot.
   claim every pitch: Pitch { @fixtures.count(it => it == :shelf(pitch)) == 1 }
-  claim 1 <= @fixtures.count(it => it == :hammer) <= most_hammers
-  claim 1 <= @fixtures.count(it => it == :dock) <= most_robots
+  claim 1 <= @fixtures.count(it => it == :hammer) <= 4
+  claim 1 <= @fixtures.count(it => it == :dock) <= 6
 
 pub fn Floor.is_drivable(self, tile: Tile) -> Bool { @fixtures[tile] is :aisle | :dock }
 

@@ -3,8 +3,8 @@
 import ./floor { Floor }
 import ./pitch { Pitch }
 import ./scene { Order, Place, Scene }
-import ./tile { Tile, are_adjacent }
-import ./tune { Tune }
+import ./tile { Tile, share_an_edge }
+import ./tune { Tune, beat_tick }
 
 // What's heard on a beat.
 pub type Cue = rest | ring(pitch: Pitch, hammer: Tile) | clunk(Pitch)
@@ -16,7 +16,7 @@ pub type Show {
   pub readonly scenes: List<Scene>,
   pub readonly cues: List<Cue>,
 }
-  claim @scenes.size > @tune.end() and @cues.size == @tune.notes.size
+  claim @scenes.size > beat_tick(@tune.pace, @tune.notes.size) and @cues.size == @tune.notes.size
   // Two robots never share a tile.
   claim every scene in @scenes { shares_no_tile(scene) }
   // They never pass through each other, and chimes move only by being handed over.
@@ -27,7 +27,7 @@ pub type Show {
   }
   // A note rings just when its own chime is at a hammer on that beat, and otherwise it's a clunk.
   claim every beat, cue in @cues {
-    is_true_cue(@floor, @scenes[@tune.tick_of(beat)], @tune.notes[beat], cue)
+    is_true_cue(@floor, @scenes[beat_tick(@tune.pace, beat)], @tune.notes[beat], cue)
   }
 
 spec fn shares_no_tile(scene: Scene) -> Bool {
@@ -41,7 +41,7 @@ spec fn is_fair_step(floor: Floor, before: Scene, after: Scene) -> Bool {
   before.robots.size == after.robots.size
     and every a, from in before.robots {
       to = after.robots[a]
-      (to == from or (are_adjacent(from, to) and floor.fixtures[to] is :aisle | :dock))
+      (to == from or (share_an_edge(from, to) and floor.fixtures[to] is :aisle | :dock))
         and every b, other in before.robots { a == b or other != to or after.robots[b] != from }
     }
     and every pitch: Pitch { stays_or_is_handed(before, after, pitch) }
@@ -56,7 +56,7 @@ spec fn is_within_reach(scene: Scene, hand: Place, hook: Place) -> Bool {
   hand is :carried(robot)
     and hook is :hung(tile)
     and scene.robots.get(robot) is some(stand)
-    and are_adjacent(stand, tile)
+    and share_an_edge(stand, tile)
 }
 
 spec fn is_true_cue(floor: Floor, scene: Scene, note: Pitch?, cue: Cue) -> Bool {

@@ -19,7 +19,18 @@ pub fn distance(a: Tile, b: Tile) -> Int {
   (column_of(a) - column_of(b)).abs() + (row_of(a) - row_of(b)).abs()
 }
 
-pub fn are_adjacent(a: Tile, b: Tile) -> Bool { distance(a, b) == 1 }
+// What the claims mean by neighbors: one tile is above the other, or comes just before it in a row
+// of 13. It's stated apart from the code, so that a slip can't change both.
+pub spec fn share_an_edge(a: Tile, b: Tile) -> Bool {
+  (first, second) = (min(a, b), max(a, b))
+  second == first + 13 or (second == first + 1 and second % 13 != 0)
+}
+
+pub fn are_adjacent(a: Tile, b: Tile) -> Bool {
+  claim result == share_an_edge(a, b)
+
+  distance(a, b) == 1
+}
 
 pub const all_tiles: List<Tile> = List.filled_by(tile_count, tile => Tile(tile))
 

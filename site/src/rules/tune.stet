@@ -21,13 +21,26 @@ pub type Pace = Int where fastest_pace <= it <= slowest_pace
 pub data Tune { notes: List<Pitch?>, pace: Pace }
   where beats_per_bar <= notes.size <= most_beats and notes.size % beats_per_bar == 0
 
-pub fn beats_per_minute(pace: Pace) -> Int { (60 * ticks_per_second + pace / 2) / pace }
+// When the claims take a beat to fall: after four seconds of six ticks, and a pace for each earlier
+// beat. It's stated apart from the code, so that a slip can't change both.
+pub spec fn beat_tick(pace: Pace, beat: Int) -> Int { 4 * 6 + beat * pace }
+
+pub fn beats_per_minute(pace: Pace) -> Int {
+  // That many beats take a minute, to within half a beat.
+  claim -pace <= 2 * (beat_tick(pace, result) - beat_tick(pace, 0) - 60 * 6) <= pace
+
+  (60 * ticks_per_second + pace / 2) / pace
+}
 
 pub fn beat_name(beat: Int) -> Text {
   "bar {beat / beats_per_bar + 1}, beat {beat % beats_per_bar + 1}"
 }
 
-pub fn Tune.tick_of(self, beat: Int) -> Int { lead_in + beat * @pace }
+pub fn Tune.tick_of(self, beat: Int) -> Int {
+  claim result == beat_tick(@pace, beat)
+
+  lead_in + beat * @pace
+}
 
 // The tick at which the last beat is over.
 pub fn Tune.end(self) -> Int { @tick_of(@notes.size) }

@@ -1,7 +1,7 @@
 // What there is to hear in a show.
 import ../rules/pitch { Pitch }
 import ../rules/show { Show }
-import ../rules/tune { lead_in }
+import ../rules/tune { beat_tick, lead_in }
 
 // A latch is the soft click of a chime's being handed over.
 pub type Sound = chime(Pitch) | clunk | latch
@@ -14,13 +14,18 @@ pub fn note_at(show: Show, tick: Int) -> Sound? {
 
   // Every beat sounds as it's marked.
   claim every beat, cue in show.cues {
-    if tick == show.tune.tick_of(beat) {
+    if tick == beat_tick(show.tune.pace, beat) {
       match cue {
         :rest => result is none
         :ring(pitch, _) => result == :chime(pitch)
         :clunk(_) => result == :clunk
       }
     }
+  }
+
+  // No note is heard between beats.
+  claim if result is not none {
+    any beat in 0..show.cues.size { tick == beat_tick(show.tune.pace, beat) }
   }
 
   if tick < lead_in or (tick - lead_in) % show.tune.pace != 0 { return none }
