@@ -1,5 +1,6 @@
 // The warehouse at one tick, and what may happen between one tick and the next.
 import ./floor { Floor }
+import ./laws { has_no_stray_chime, is_fair_step, shares_no_place, shares_no_tile }
 import ./pitch { Pitch, pitch_count }
 import ./tile { Tile, are_adjacent }
 
@@ -14,6 +15,8 @@ pub data Scene { robots: List<Tile>, chimes: List<Place> } where chimes.size == 
 pub type Order = wait | drive(Tile) | exchange(Tile)
 
 pub fn Scene.opening(floor: Floor) -> Scene {
+  claim shares_no_tile(result) and shares_no_place(result)
+
   Scene {
     robots: floor.tiles_with(:dock),
     chimes: Pitch.all.map(pitch => Place.hung(floor.shelf_of(pitch))),
@@ -28,7 +31,11 @@ pub fn Scene.chime_at(self, place: Place) -> Pitch? {
 
 // Carries out an order for each robot, or returns none if that would break a rule.
 pub fn Scene.after(self, floor: Floor, orders: [Order]) -> Scene? {
-  claim if result is some(next) { next.has_robots_apart() and can_follow(floor, self, next) }
+  claim if result is some(next) { shares_no_tile(next) and is_fair_step(floor, self, next) }
+  claim if result is some(next) and shares_no_place(self) { shares_no_place(next) }
+  claim if result is some(next) and has_no_stray_chime(floor, self) {
+    has_no_stray_chime(floor, next)
+  }
 
   if orders.size != @robots.size { return none }
   var next = self
@@ -44,6 +51,8 @@ pub fn Scene.after(self, floor: Floor, orders: [Order]) -> Scene? {
 }
 
 fn Scene.trade(edit self, a: Place, b: Place) {
+  claim if shares_no_place(old self) { shares_no_place(self) }
+
   @chimes = @chimes.map(place => if place == a { b } else if place == b { a } else { place })
 }
 

@@ -1,9 +1,10 @@
 // A whole performance, worked out before any of it is played. The page draws, marks and sounds only
 // what a Show says, so the rules that are claimed here hold whatever the planner proposes.
 import ./floor { Floor }
+import ./laws { has_no_stray_chime, is_fair_step, shares_no_place, shares_no_tile }
 import ./pitch { Pitch }
-import ./scene { Order, Place, Scene }
-import ./tile { Tile, share_an_edge }
+import ./scene { Order, Scene }
+import ./tile { Tile }
 import ./tune { Tune, beat_tick }
 
 // What's heard on a beat.
@@ -21,6 +22,10 @@ pub type Show {
   claim every scene in @scenes { shares_no_tile(scene) }
   // They never pass through each other, and chimes move only by being handed over.
   claim every tick in 1..@scenes.size { is_fair_step(@floor, @scenes[tick - 1], @scenes[tick]) }
+  // A robot carries at most one chime, and a hammer or a shelf holds at most one.
+  claim every scene in @scenes { shares_no_place(scene) }
+  // A chime that isn't on a robot hangs at a hammer or on its own shelf.
+  claim every scene in @scenes { has_no_stray_chime(@floor, scene) }
   // No chime has a head start.
   claim every pitch: Pitch {
     @scenes[0].place_of(pitch) is :hung(tile) and @floor.fixtures[tile] == :shelf(pitch)
@@ -29,35 +34,6 @@ pub type Show {
   claim every beat, cue in @cues {
     is_true_cue(@floor, @scenes[beat_tick(@tune.pace, beat)], @tune.notes[beat], cue)
   }
-
-spec fn shares_no_tile(scene: Scene) -> Bool {
-  every a, here in scene.robots {
-    every b, there in scene.robots { a == b or here != there }
-  }
-}
-
-// A robot could only get through another by jumping over it or by trading tiles with it.
-spec fn is_fair_step(floor: Floor, before: Scene, after: Scene) -> Bool {
-  before.robots.size == after.robots.size
-    and every a, from in before.robots {
-      to = after.robots[a]
-      (to == from or (share_an_edge(from, to) and floor.fixtures[to] is :aisle | :dock))
-        and every b, other in before.robots { a == b or other != to or after.robots[b] != from }
-    }
-    and every pitch: Pitch { stays_or_is_handed(before, after, pitch) }
-}
-
-spec fn stays_or_is_handed(before: Scene, after: Scene, pitch: Pitch) -> Bool {
-  (from, to) = (before.place_of(pitch), after.place_of(pitch))
-  from == to or is_within_reach(before, from, to) or is_within_reach(before, to, from)
-}
-
-spec fn is_within_reach(scene: Scene, hand: Place, hook: Place) -> Bool {
-  hand is :carried(robot)
-    and hook is :hung(tile)
-    and scene.robots.get(robot) is some(stand)
-    and share_an_edge(stand, tile)
-}
 
 spec fn is_true_cue(floor: Floor, scene: Scene, note: Pitch?, cue: Cue) -> Bool {
   match cue {
@@ -80,6 +56,8 @@ pub fn Show.new(floor: Floor, tune: Tune, orders: [List<Order>]) -> Show {
 fn rehearse(floor: Floor, orders: [List<Order>], last_tick: Int) -> List<Scene> {
   claim result.size > last_tick and result.first() == Scene.opening(floor)
   claim every scene in result { shares_no_tile(scene) }
+  claim every scene in result { shares_no_place(scene) }
+  claim every scene in result { has_no_stray_chime(floor, scene) }
   claim every tick in 1..result.size { is_fair_step(floor, result[tick - 1], result[tick]) }
 
   var scenes: List<Scene> = [Scene.opening(floor)]
