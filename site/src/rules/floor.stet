@@ -21,6 +21,10 @@ pub fn Floor.count(self, fixture: Fixture) -> Int { @fixtures.count(it => it == 
 // The tiles that have this fixture, in reading order.
 pub fn Floor.tiles_with(self, fixture: Fixture) -> List<Tile> {
   claim every tile in result { @fixtures[tile] == fixture }
+  claim every tile: Tile {
+    if @fixtures[tile] == fixture { result.has(tile) }
+  }
+
   claim every later in 0..result.size {
     every earlier in 0..later { result[earlier] < result[later] }
   }

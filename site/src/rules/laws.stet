@@ -2,7 +2,7 @@
 // the checks in scene.stet, so that a slip can't change both.
 import ./floor { Floor }
 import ./pitch { Pitch }
-import ./scene { Place, Scene }
+import ./scene { Order, Place, Scene }
 import ./tile { share_an_edge }
 
 pub spec fn shares_no_tile(scene: Scene) -> Bool {
@@ -49,4 +49,22 @@ spec fn is_handover(before: Scene, after: Scene, hand: Place, hook: Place) -> Bo
     and before.robots.get(robot) is some(stand)
     and after.robots.get(robot) == stand
     and share_an_edge(stand, tile)
+}
+
+pub spec fn is_lawful(floor: Floor, before: Scene, after: Scene) -> Bool {
+  shares_no_tile(after) and has_no_stray_chime(floor, after) and is_fair_step(floor, before, after)
+}
+
+// Where a chime ends up, once the first `count` robots have each carried out their order in turn.
+pub spec fn place_after(place: Place, orders: [Order], count: Size) -> Place {
+  require count <= orders.size
+
+  if count == 0 { return place }
+  robot = count - 1
+  so_far = place_after(place, orders, robot)
+  match orders[robot] {
+    :exchange(tile) if so_far == :hung(tile) => :carried(robot)
+    :exchange(tile) if so_far == :carried(robot) => :hung(tile)
+    else => so_far
+  }
 }

@@ -1,6 +1,8 @@
 // The warehouse at one tick, and what may happen between one tick and the next.
 import ./floor { Floor }
-import ./laws { has_no_stray_chime, is_fair_step, shares_no_place, shares_no_tile }
+import ./laws {
+  has_no_stray_chime, is_fair_step, is_lawful, place_after, shares_no_place, shares_no_tile,
+}
 import ./pitch { Pitch, pitch_count }
 import ./tile { Tile, are_adjacent }
 
@@ -37,7 +39,30 @@ pub fn Scene.after(self, floor: Floor, orders: [Order]) -> Scene? {
     has_no_stray_chime(floor, next)
   }
 
+  // Orders are refused only if they'd break a law, and are otherwise carried out to the letter.
+  claim if orders.size == @robots.size and has_no_stray_chime(floor, self) {
+    next = @obeying(orders)
+    if is_lawful(floor, self, next) { result == next } else { result is none }
+  }
+
   if orders.size != @robots.size { return none }
+  next = @obeying(orders)
+  if next.has_robots_apart() and can_follow(floor, self, next) { next } else { none }
+}
+
+fn Scene.obeying(self, orders: [Order]) -> Scene {
+  require orders.size == @robots.size
+  claim result.robots.size == @robots.size
+  claim every robot, order in orders {
+    result.robots[robot] == if order is :drive(tile) { tile } else { @robots[robot] }
+  }
+
+  claim every chime, place in @chimes {
+    result.chimes[chime] == place_after(place, orders, orders.size)
+  }
+
+  claim if shares_no_place(self) { shares_no_place(result) }
+
   var next = self
   for robot, order in orders {
     match order {
@@ -47,7 +72,7 @@ pub fn Scene.after(self, floor: Floor, orders: [Order]) -> Scene? {
     }
   }
 
-  if next.has_robots_apart() and can_follow(floor, self, next) { next } else { none }
+  next
 }
 
 fn Scene.trade(edit self, a: Place, b: Place) {

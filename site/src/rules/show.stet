@@ -26,7 +26,10 @@ pub type Show {
   claim every scene in @scenes { shares_no_place(scene) }
   // A chime that isn't on a robot hangs at a hammer or on its own shelf.
   claim every scene in @scenes { has_no_stray_chime(@floor, scene) }
-  // No chime has a head start.
+  // A robot starts on each dock, and no chime has a head start.
+  claim every tile: Tile {
+    @scenes[0].robots.has(tile) == (@floor.fixtures[tile] == :dock)
+  }
   claim every pitch: Pitch {
     @scenes[0].place_of(pitch) is :hung(tile) and @floor.fixtures[tile] == :shelf(pitch)
   }
@@ -45,8 +48,27 @@ spec fn is_true_cue(floor: Floor, scene: Scene, note: Pitch?, cue: Cue) -> Bool 
   }
 }
 
+// Each tick's orders are carried out, unless they or an earlier tick's were refused.
+spec fn follows_orders(floor: Floor, scenes: [Scene], orders: [List<Order>]) -> Bool {
+  every tick in 0..scenes.size - 1 {
+    if any earlier in 0..=tick { outcome(floor, scenes[earlier], orders, earlier) is none } {
+      scenes[tick + 1] == scenes[tick]
+    } else {
+      outcome(floor, scenes[tick], orders, tick) == scenes[tick + 1]
+    }
+  }
+}
+
+spec fn outcome(floor: Floor, scene: Scene, orders: [List<Order>], tick: Size) -> Scene? {
+  scene.after(floor, orders.map(list => list.get(tick) else Order.wait))
+}
+
 // Rehearses a list of orders for each robot. A robot whose orders have run out waits.
 pub fn Show.new(floor: Floor, tune: Tune, orders: [List<Order>]) -> Show {
+  claim result.floor == floor and result.tune == tune
+  claim every list in orders { list.size < result.scenes.size }
+  claim follows_orders(floor, result.scenes, orders)
+
   last_tick = max(tune.end(), orders.map(list => list.size).max() else 0)
   scenes = rehearse(floor, orders, last_tick)
   Show { floor, tune, cues: cues_for(floor, tune, scenes), scenes }
@@ -59,10 +81,15 @@ fn rehearse(floor: Floor, orders: [List<Order>], last_tick: Int) -> List<Scene> 
   claim every scene in result { shares_no_place(scene) }
   claim every scene in result { has_no_stray_chime(floor, scene) }
   claim every tick in 1..result.size { is_fair_step(floor, result[tick - 1], result[tick]) }
+  claim follows_orders(floor, result, orders)
 
   var scenes: List<Scene> = [Scene.opening(floor)]
   var is_halted = false
   for tick in 0..last_tick {
+    invariant scenes.size == tick + 1 and follows_orders(floor, scenes, orders)
+    invariant is_halted
+      == any earlier in 0..tick { outcome(floor, scenes[earlier], orders, earlier) is none }
+
     due = orders.map(list => list.get(tick) else Order.wait)
     next = if is_halted { none } else { scenes[tick].after(floor, due) }
     is_halted = next is none
