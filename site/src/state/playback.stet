@@ -11,12 +11,13 @@ const afterglow = 12
 // that the rhythm stays even.
 const latency = 0.035
 
-// In ticks, from the start of the lead-in.
-pub var time = 0.0
-pub var is_playing = false
 pub var is_muted = false
 
-pub live tick = @time.floor().to_int() else 0
+pub live is_playing = workshop.session.is_playing
+pub live tick = workshop.session.tick
+
+// In ticks, from the start of the lead-in.
+pub live time = F64(@tick) + workshop.session.share
 
 // This is negative during the lead-in.
 pub live beat = (@tick - lead_in).floor_div(workshop.design.tune.pace)
@@ -25,22 +26,14 @@ live end = F64(workshop.plan.show.last_tick() + afterglow)
 pub live is_over = @time >= @end
 
 pub fn toggle() {
-  // A gesture that went on would change the plan while it was being played.
-  workshop.finish_gesture()
   Speaker.wake()
-  if @is_over { rewind() }
-  @is_playing = not @is_playing
-}
-
-pub fn rewind() {
-  @is_playing = false
-  @time = 0.0
+  if @is_over { workshop.rewind() }
+  workshop.set_playing(not @is_playing)
 }
 
 // Jumps to the moment at which a beat is struck.
 pub fn go_to(beat: Int) {
-  workshop.finish_gesture()
-  @time = F64(workshop.design.tune.tick_of(beat))
+  workshop.seek(workshop.design.tune.tick_of(beat))
   audition(beat)
 }
 
@@ -59,22 +52,17 @@ task perform {
   var last_frame = await Window.next_frame()
   while not @is_over {
     now = await Window.next_frame()
-
-    // A hidden tab gets no frames. No frame goes further than a tick, so no note is passed over.
-    ticks = min((now - last_frame) / 1000.0 * F64(ticks_per_second), 1.0)
+    advance((now - last_frame) / 1000.0 * F64(ticks_per_second))
     last_frame = now
-    advance(ticks)
   }
 
-  @is_playing = false
+  workshop.set_playing(false)
 }
 
 fn advance(ticks: F64) {
-  previous = @tick
-  @time += ticks
-  if @tick == previous { return }
+  if not workshop.advance(ticks) { return }
 
-  delay = max(0.0, latency - (@time - F64(@tick)) / F64(ticks_per_second))
+  delay = max(0.0, latency - workshop.session.share / F64(ticks_per_second))
   if note_at(workshop.plan.show, @tick) is some(sound) { play(sound, delay) }
   if has_latch_at(workshop.plan.show, @tick) { play(:latch, delay) }
 }

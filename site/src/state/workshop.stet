@@ -1,14 +1,13 @@
-// The design that's being worked on, and the plan that follows from it.
+// The design that's being worked on, the plan that follows from it, and how far that has played.
 import json { Json }
 import storage
 import extra/undo as versions
 import ../planning/planner
 import ../rules/design { Design }
-import ../rules/gesture { Gesture }
+import ../rules/session { Session }
 import ../rules/songbook { Piece }
 import ../rules/stays { stays_in }
 import ../rules/tile { Tile }
-import ./playback
 
 // Each piece keeps its own draft, as a design's code.
 data Saved {
@@ -23,21 +22,16 @@ live saved = storage.slot("workshop", Saved {}, on.outside_change: catch_up())
 pub live mastered = @saved.value.mastered
 
 pub var piece = @saved.value.last_opened
-var settled = draft_of(@piece)
+pub var session = Session(draft_of(@piece))
 pub var history = versions.History<Design>.new()
-pub var pending: Gesture? = none
 
-// This includes a gesture that's under way, so the clunks come and go as something is dragged.
-pub live design = with_gesture(@settled, @pending)
+live settled = @session.settled
+pub live pending = @session.pending
+pub live design = @session.design()
 
 // The plan is derived, so it can never be older than the design.
 pub live plan = planner.plan(@design.floor, @design.tune)
 pub live stays = stays_in(@plan.show)
-
-fn with_gesture(take design: Design, pending: Gesture?) -> Design {
-  if pending is some(begun) { begun.apply(edit design.floor) }
-  design
-}
 
 pub fn draft_of(wanted: Piece) -> Design {
   Design.from_code(@saved.value.drafts.get(wanted) else "") else wanted.original()
@@ -58,7 +52,7 @@ fn catch_up() {
 
 fn load() {
   @history.clear()
-  adopt(draft_of(@piece))
+  @session.adopt(draft_of(@piece))
 }
 
 // Makes a change, as one step that can be undone.
@@ -81,14 +75,9 @@ pub fn redo() {
   if @history.redo(edit next) { keep(next) }
 }
 
-pub fn begin_gesture(tile: Tile) {
-  playback.rewind()
-  @pending = Gesture.begin(@settled.floor, tile)
-}
+pub fn begin_gesture(tile: Tile) { @session.begin_gesture(tile) }
 
-pub fn continue_gesture(tile: Tile) {
-  if edit @pending is some(begun) { begun.reach(tile) }
-}
+pub fn continue_gesture(tile: Tile) { @session.continue_gesture(tile) }
 
 pub fn finish_gesture() {
   if @pending is not none {
@@ -96,17 +85,25 @@ pub fn finish_gesture() {
   }
 }
 
-pub fn abandon_gesture() { @pending = none }
+pub fn abandon_gesture() { @session.abandon_gesture() }
 
-// A new plan starts from the top, since robots would have to jump to join it partway.
-fn adopt(take next: Design) {
-  playback.rewind()
-  @pending = none
-  @settled = next
+// A gesture that went on would change the plan under the robots, so these two finish it.
+pub fn set_playing(is_playing: Bool) {
+  finish_gesture()
+  @session.set_playing(is_playing)
 }
 
+pub fn seek(tick: Int) {
+  finish_gesture()
+  @session.seek(tick)
+}
+
+pub fn rewind() { @session.rewind() }
+
+pub fn advance(ticks: F64) -> Bool { @session.advance(ticks) }
+
 fn keep(take next: Design) {
-  adopt(next)
+  @session.adopt(next)
   (current, code) = (@piece, @settled.code())
   is_mastered = current.is_mastered_by(@plan.show)
   @saved.change(it => {

@@ -23,7 +23,7 @@ pub fn press(event: KeyEvent) {
   shortcut = @listener.press(event, commands) else return
   match shortcut {
     :play => if not event.repeat { playback.toggle() }
-    :rewind => playback.rewind()
+    :rewind => workshop.rewind()
     :back => skip(-1)
     :forward => skip(1)
     :mute => playback.toggle_mute()

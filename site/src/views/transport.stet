@@ -17,7 +17,7 @@ pub view Transport() {
       class="icon"
       aria-label="Rewind"
       disabled={playback.time == 0.0}
-      on.click={playback.rewind()}
+      on.click={workshop.rewind()}
     >
       <Icon name={icons.skip_back}/>
     </button>
