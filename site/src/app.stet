@@ -3,6 +3,7 @@ import widgets/tabs
 import widgets/toasts
 import widgets/tooltips
 import ./sound/speaker { Speaker, WebAudio }
+import ./state/playback
 import ./state/workshop
 import ./views/help { Help }
 import ./views/keys
@@ -15,6 +16,12 @@ import ./views/transport { Transport }
 import ./views/warehouse { Warehouse }
 
 with Speaker = WebAudio {}
+
+// No handler or task can make a sound except by these, which claim that it's the show's.
+claim never uses Speaker.play except [playback.sound_note, playback.sound_latch]
+
+// A note sounds only as the show reaches it, or when the player asks to hear its beat.
+claim never uses playback.sound_note except [playback.advance, playback.audition]
 
 view Page() {
   <div class="app dark" on.keydown={keys.press(event)}>

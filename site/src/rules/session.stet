@@ -69,15 +69,15 @@ pub fn Session.seek(edit self, tick: Int) {
   @share = 0.0
 }
 
-// Lets a frame's time go by, and returns whether that began a new tick.
-pub fn Session.advance(edit self, ticks: F64) -> Bool {
+// Lets a frame's time go by, and returns the tick that it began, if any.
+pub fn Session.advance(edit self, ticks: F64) -> Int? {
   // However long the frame took, no tick is passed over, and none begins twice.
-  claim @tick == old @tick + if result { 1 } else { 0 }
+  claim if result is some(begun) { begun == @tick == old @tick + 1 } else { @tick == old @tick }
 
-  if not @is_playing { return false }
+  if not @is_playing { return none }
   @share += min(ticks, 1.0)
-  if @share < 1.0 { return false }
+  if @share < 1.0 { return none }
   @share -= 1.0
   @tick += 1
-  true
+  @tick
 }

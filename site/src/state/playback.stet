@@ -1,5 +1,5 @@
 // Where the performance has got to.
-import ../rules/tune { lead_in, ticks_per_second }
+import ../rules/tune { beat_tick, lead_in, ticks_per_second }
 import ../sound/sounds { Sound, has_latch_at, note_at }
 import ../sound/speaker { Speaker }
 import ./workshop
@@ -39,9 +39,11 @@ pub fn go_to(beat: Int) {
 
 // Sounds one beat as it will be in the show, so a note that can't be delivered is a clunk here too.
 pub fn audition(beat: Int) {
-  sound = note_at(workshop.plan.show, workshop.design.tune.tick_of(beat)) else return
+  claim before sound_note(tick, _) { tick == beat_tick((old workshop.design).tune.pace, beat) }
+
+  struck_at = workshop.design.tune.tick_of(beat)
   Speaker.wake()
-  play(sound, 0.0)
+  sound_note(struck_at, 0.0)
 }
 
 pub fn toggle_mute() { @is_muted = not @is_muted }
@@ -60,13 +62,30 @@ task perform {
 }
 
 fn advance(ticks: F64) {
-  if not workshop.advance(ticks) { return }
+  // Each tick's note is sounded once, as that tick begins.
+  claim before sound_note(tick, _) { last workshop.advance returned begun and begun == tick }
+  claim sound_note.calls.size == if workshop.advance returned some(_) { 1 } else { 0 }
 
+  reached = workshop.advance(ticks) else return
   delay = max(0.0, latency - workshop.session.share / F64(ticks_per_second))
-  if note_at(workshop.plan.show, @tick) is some(sound) { play(sound, delay) }
-  if has_latch_at(workshop.plan.show, @tick) { play(:latch, delay) }
+  sound_note(reached, delay)
+  sound_latch(reached, delay)
 }
 
-fn play(sound: Sound, delay_seconds: F64) {
+fn sound_note(tick: Int, delay_seconds: F64) {
+  // The speaker gets just what the show has for this tick, unless the page is muted.
+  spec due = note_at((old workshop.plan).show, tick)
+  claim before Speaker.play(sound, _) { due == sound }
+  claim Speaker.play.calls.size == if due is none or old @is_muted { 0 } else { 1 }
+
+  sound = note_at(workshop.plan.show, tick) else return
   if not @is_muted { Speaker.play(sound, delay_seconds) }
+}
+
+fn sound_latch(tick: Int, delay_seconds: F64) {
+  claim before Speaker.play(sound, _) { sound == :latch and not old @is_muted }
+
+  if has_latch_at(workshop.plan.show, tick) and not @is_muted {
+    Speaker.play(:latch, delay_seconds)
+  }
 }

@@ -33,6 +33,8 @@ pub live design = @session.design()
 pub live plan = planner.plan(@design.floor, @design.tune)
 pub live stays = stays_in(@plan.show)
 
+tested claim @plan.show.floor == @design.floor and @plan.show.tune == @design.tune
+
 pub fn draft_of(wanted: Piece) -> Design {
   Design.from_code(@saved.value.drafts.get(wanted) else "") else wanted.original()
 }
@@ -100,7 +102,7 @@ pub fn seek(tick: Int) {
 
 pub fn rewind() { @session.rewind() }
 
-pub fn advance(ticks: F64) -> Bool { @session.advance(ticks) }
+pub fn advance(ticks: F64) -> Int? { @session.advance(ticks) }
 
 fn keep(take next: Design) {
   @session.adopt(next)
