@@ -1,5 +1,6 @@
 // Steps and questions that the page tests share.
 import test_tabs { BrowserTab, css }
+import ./rules/show { Cue }
 import ./sound/sounds { Sound }
 import ./sound/speaker { Speaker }
 
@@ -44,6 +45,20 @@ pub fn score(tab: BrowserTab) -> Text {
     is_marked = tab.count(css("{beat}.missed .clunk")) == 1
     written = tab.texts(css("{beat} [aria-pressed=true]"))
     text.add(if is_marked { "x" } else { written.first() else "." })
+  }
+
+  text
+}
+
+// What `score` should read for these cues.
+pub fn marks_of(cues: [Cue]) -> Text {
+  var text = ""
+  for cue in cues {
+    text.add(match cue {
+      :rest => "."
+      :ring(pitch, _) => pitch.label
+      :clunk(_) => "x"
+    })
   }
 
   text

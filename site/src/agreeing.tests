@@ -1,0 +1,89 @@
+// On generated designs, what's marked, drawn and heard has to agree with the show. The seeds are
+// listed, since the 200 that a parameter would get take ten minutes.
+import test_tabs { BrowserTab, css, open_tab, wait }
+import ./driver { FakeSpeaker, heard, is_at, marks_of, score }
+import ./planning/planner { plan }
+import ./rules/pitch { Pitch }
+import ./rules/samples { random_design }
+import ./rules/tile { Tile }
+import ./sound/speaker { Speaker }
+
+with test_tabs, Speaker = FakeSpeaker {}
+
+fn is_on(tab: BrowserTab, selector: Str, tile: Tile) -> Bool {
+  is_at(tab, selector, tile % 13, tile / 13)
+}
+
+fn name_of(beat: Int) -> Text { "bar {beat / 4 + 1}, beat {beat % 4 + 1}" }
+
+test "every miss is marked, listed and counted before Play" {
+  set_time_limit(120s)
+  design = random_design(u32(each(0..24)))
+  planned = plan(design.floor, design.tune)
+  cues = planned.show.cues
+  tab = open_tab("/#{design.code()}")
+  expect score(tab) == marks_of(cues)
+
+  var lines = List<Text>()
+  for beat, cue in cues {
+    :clunk(pitch) = cue else continue
+    miss = planned.misses[beat] else panic("a clunk has no reason")
+    lines.push("{pitch.label} {name_of(beat)} {miss.excuse}")
+  }
+
+  expect tab.texts(css(".misses li")) == lines
+  expect tab.count(css(".ruler svg")) == lines.size
+  expect tab.texts(css(".cell.clunk")) == lines.map(line => "{line.cut(' ').0}")
+  rings = cues.count(cue => cue is :ring(_, _))
+  if rings + lines.size > 0 {
+    expect tab.texts(css(".verdict span")) == ["{rings} of {rings + lines.size} delivered"]
+  }
+
+  missed = Pitch.all.filter(pitch => cues.has(:clunk(pitch)))
+  expect tab.texts(css(".tally"))
+    == missed.map(pitch => "{cues.count(cue => cue == :clunk(pitch))}")
+  expect missed.all(pitch => is_on(tab, ".tally", design.floor.shelf_of(pitch)))
+}
+
+test "each note is heard once, on time and as it was marked" {
+  set_time_limit(120s)
+  design = random_design(u32(each(0..12)))
+  cues = plan(design.floor, design.tune).show.cues
+  tab = open_tab("/#{design.code()}")
+  tab.set_frame_rate(8)
+  tab.click("Play")
+  var waited_ms = 0
+  for beat in 0..cues.size {
+    // It takes up to a frame to start, and up to another to notice a beat.
+    due_ms = 4000 + beat * design.tune.pace * 1000 / 6
+    for (until_ms, count) in [(due_ms - 10, beat), (due_ms + 260, beat + 1)] {
+      wait(Duration.from_ms(until_ms - waited_ms))
+      waited_ms = until_ms
+      expect heard() == marks_of(cues[..count]).replace(".", "")
+    }
+  }
+
+  expect score(tab) == marks_of(cues)
+}
+
+test "a beat's picture is the show's, with a chime at a hammer just if it rings" {
+  set_time_limit(120s)
+  design = random_design(u32(each(0..12)))
+  show = plan(design.floor, design.tune).show
+  tab = open_tab("/#{design.code()}")
+  for beat in 0..show.cues.size by 5 {
+    before = heard()
+    tab.click(css("#ruler-{beat}"))
+    scene = show.scenes[24 + beat * design.tune.pace]
+    expect tab.count(css("#floor .robot")) == scene.robots.size
+    expect scene.robots.all(tile => is_on(tab, ".robot", tile))
+
+    pitch = design.tune.notes[beat] else continue
+    is_at_hammer = design.floor.tiles_with(:hammer).any(tile => {
+      is_on(tab, ".hammer", tile) and is_on(tab, ".chime[data-pitch={pitch.name}]", tile)
+    })
+
+    expect is_at_hammer == (show.cues[beat] is :ring(_, _))
+    expect heard() == before + if is_at_hammer { pitch.label } else { "x" }
+  }
+}
