@@ -70,6 +70,13 @@ test "playing ends a drag, so that the plan can't change under the robots" {
   expect tab.is_visible("Pause") and is_at(tab, ".shelf[data-pitch=c]", 9, 0)
 }
 
+test "jumping to a beat puts down what's held, where it is" {
+  tab = open_tab("/")
+  tab.focus(css("#floor"))
+  for key in ["right", "right", "enter", "down", "]", "down"] { tab.press(key) }
+  expect tab.texts(role(:timer)) == ["Bar 1 of 8"] and is_at(tab, ".shelf[data-pitch=c]", 2, 1)
+}
+
 test "the robots, threads and mallets are drawn where the plan has them" {
   tab = open_tab(two_errands)
   tab.click("Play")

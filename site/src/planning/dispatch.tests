@@ -1,7 +1,8 @@
 import ../rules/design { Design }
-import ../rules/samples { random_design }
+import ../rules/samples { floor_after, random_design, tune_of }
 import ../rules/show { Show }
 import ../rules/songbook { Piece }
+import ../rules/tune { Pace }
 import ./plain_search { true_miss }
 
 // Books a tune a beat at a time, and has the plain search try each note that's given up.
@@ -43,4 +44,16 @@ test "the generated floors have every kind of miss" {
   }
 
   expect seen == Set.of(Miss.all)
+}
+
+test "a miss is canceled just if its chime is up by its tick" {
+  floor = floor_after([:remove(:robot)])
+  tune = tune_of("CDGG", Pace(each(5..=12)))
+  distances = Distances(floor)
+  var bookings = Bookings(floor, distances)
+  for beat in 0..2 { expect bookings.provide(tune, beat, :keep_soonest) is none }
+  bookings.misses = [none, none, some(Miss.jammed)]
+  expect bookings.provide(tune, 3, :keep_soonest) is none
+  rings = Show(floor, tune, bookings.orders()).cues[2] is :ring(_, _)
+  expect (bookings.misses[2] is none) == rings
 }

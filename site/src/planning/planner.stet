@@ -12,9 +12,12 @@ pub data Plan { show: Show, misses: List<Miss?> }
 pub fn plan(floor: Floor, tune: Tune) -> Plan {
   claim result.show.floor == floor and result.show.tune == tune
 
-  // No policy would have fewer clunks, going by what's heard and not by what it promised.
+  // No policy would have fewer clunks, going by what's heard and not by what it promised, or as few
+  // with less driving.
   claim every policy in Policy.all {
-    result.show.clunk_count() <= plan_by(floor, Distances(floor), tune, policy).show.clunk_count()
+    (best, other) = (result.show, plan_by(floor, Distances(floor), tune, policy).show)
+    best.clunk_count() < other.clunk_count()
+      or (best.clunk_count() == other.clunk_count() and best.tiles_driven() <= other.tiles_driven())
   }
 
   distances = Distances(floor)
