@@ -48,12 +48,14 @@ test "the generated floors have every kind of miss" {
 
 test "a miss is canceled just if its chime is up by its tick" {
   floor = floor_after([:remove(:robot)])
-  tune = tune_of("CDGG", Pace(each(5..=12)))
+
+  // At a pace of 4, G is one tick late for the fourth beat. At 5, A is just in time.
+  tune = tune_of(each("CD.G G...", "CD.A A..."), Pace(each(4..=12)))
   distances = Distances(floor)
   var bookings = Bookings(floor, distances)
   for beat in 0..2 { expect bookings.provide(tune, beat, :keep_soonest) is none }
-  bookings.misses = [none, none, some(Miss.jammed)]
-  expect bookings.provide(tune, 3, :keep_soonest) is none
-  rings = Show(floor, tune, bookings.orders()).cues[2] is :ring(_, _)
-  expect (bookings.misses[2] is none) == rings
+  bookings.misses = [none, none, none, some(Miss.jammed)]
+  expect bookings.provide(tune, 4, :keep_soonest) is none
+  rings = Show(floor, tune, bookings.orders()).cues[3] is :ring(_, _)
+  expect (bookings.misses[3] is none) == rings
 }
