@@ -7,7 +7,7 @@ import ../rules/tune { Tune }
 import ./distances { Distances, unreachable }
 import ./policy { Policy }
 import ./route { Route }
-import ./steering { Stop, Trip, steer }
+import ./steering { Stop, Trip, may_gain_by_haste, steer }
 
 // A robot with time to spare sets off this many ticks early, in case of traffic.
 const head_start = 6
@@ -91,7 +91,10 @@ fn Bookings.provide(edit self, tune: Tune, beat: Int, policy: Policy) -> Miss? {
   // Before the note is given up, a robot that was to wait at home tries setting off at once.
   for edit (hammer, trip) in failed {
     free_at = @robots[trip.robot].free_at
-    if trip.start <= free_at { continue }
+    if trip.start <= free_at or not may_gain_by_haste(@floor, @distances, @routes, trip) {
+      continue
+    }
+
     trip.start = free_at
     if @deliver(tune, pitch, due, hammer, trip) { return none }
   }

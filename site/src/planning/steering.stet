@@ -1,7 +1,7 @@
 // Steers one robot around the others' routes, by a best-first search over tiles and ticks.
 import ../rules/floor { Floor }
 import ../rules/scene { Order }
-import ../rules/tile { Tile, are_adjacent, neighbors, tile_count }
+import ../rules/tile { Tile, all_tiles, are_adjacent, neighbors, tile_count }
 import ./distances { Distances, unreachable }
 import ./route { Route }
 
@@ -13,7 +13,14 @@ pub data Stop { tile: Tile, opens: Int = 0, closes: Int = unreachable }
 pub data Trip { robot: Int, start: Int, stops: List<Stop> }
 
 // A point that the search has reached, by giving `order` at the node numbered `parent`.
-type Node { tile: Tile, tick: Int, stops_made: Int, tiles_driven: Int, order: Order, parent: Int }
+type Node {
+  tile: Tile,
+  tick: Int,
+  stops_made: Int = 0,
+  tiles_driven: Int = 0,
+  order: Order = :wait,
+  parent: Int = 0,
+}
 
 // The best that could still come of a node, if no other robot got in the way.
 type Outlook { node: Int, stops_made: Int, finish: Int, tiles_in_all: Int, ticks_left: Int }
@@ -22,30 +29,29 @@ type Outlook { node: Int, stops_made: Int, finish: Int, tiles_in_all: Int, ticks
 pub fn steer(floor: Floor, distances: Distances, routes: [Route], trip: Trip) -> Route? {
   route = routes[trip.robot]
   var search = Search.new(routes, trip)
-  search.offer(distances, trip, Node {
-    tile: route.tile_at(trip.start),
-    tick: trip.start,
-    stops_made: 0,
-    tiles_driven: 0,
-    order: :wait,
-    parent: 0,
-  })
+  search.offer(distances, trip, Node { tile: route.tile_at(trip.start), tick: trip.start })
+  parked = try search.run(floor, distances, routes, trip)
+  var steered = route.until(trip.start)
+  for order in search.orders_to(parked) { steered.push(order) }
+  steered
+}
 
-  while search.next() is some(index) {
-    node = search.nodes[index]
-    if node.stops_made == trip.stops.size and search.can_park(node) {
-      var steered = route.until(trip.start)
-      for order in search.orders_to(index) { steered.push(order) }
-      return steered
-    }
+// Whether the trip could be finished if, when its second stop opened, the robot were on any tile
+// that it liked, and had made the first if that was open. If not, it's no use setting off sooner,
+// which a full search takes far longer to find out.
+pub fn may_gain_by_haste(floor: Floor, distances: Distances, routes: [Route], trip: Trip) -> Bool {
+  require trip.stops.size >= 2
 
-    for order in orders_at(floor, trip, node) {
-      child = node.after(order, index)
-      if is_clear(routes, trip.robot, node, child.tile) { search.offer(distances, trip, child) }
+  tick = max(trip.start, trip.stops[1].opens)
+  stops_made = if trip.stops[0].opens < tick { 1 } else { 0 }
+  var search = Search.new(routes, trip)
+  for tile in all_tiles {
+    if floor.is_drivable(tile) {
+      search.offer(distances, trip, Node { tile, tick, stops_made })
     }
   }
 
-  none
+  search.run(floor, distances, routes, trip) is not none
 }
 
 fn orders_at(floor: Floor, trip: Trip, node: Node) -> List<Order> {
@@ -119,6 +125,20 @@ fn Search.new(routes: [Route], trip: Trip) -> Search {
   }
 
   Search { dock, dock_clear_at, settled_at }
+}
+
+// Returns the node at which the robot has made its stops and parked.
+fn Search.run(edit self, floor: Floor, distances: Distances, routes: [Route], trip: Trip) -> Int? {
+  while @next() is some(index) {
+    node = @nodes[index]
+    if node.stops_made == trip.stops.size and @can_park(node) { return index }
+    for order in orders_at(floor, trip, node) {
+      child = node.after(order, index)
+      if is_clear(routes, trip.robot, node, child.tile) { @offer(distances, trip, child) }
+    }
+  }
+
+  none
 }
 
 fn Search.can_park(self, node: Node) -> Bool { node.tile == @dock and node.tick >= @dock_clear_at }
