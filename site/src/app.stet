@@ -2,6 +2,7 @@ import widgets/dialog
 import widgets/tabs
 import widgets/toasts
 import widgets/tooltips
+import ./rules/session { Session }
 import ./sound/speaker { Speaker, WebAudio }
 import ./state/playback
 import ./state/workshop
@@ -22,6 +23,9 @@ claim never uses Speaker.play except [playback.sound_note, playback.sound_latch]
 
 // A note sounds only as the show reaches it, or when the player asks to hear its beat.
 claim never uses playback.sound_note except [playback.advance, playback.audition]
+
+// Nothing else lets time go by, which would pass over that tick's note.
+claim never uses Session.advance except [playback.advance]
 
 view Page() {
   <div class="app dark" on.keydown={keys.press(event)}>
