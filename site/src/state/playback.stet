@@ -1,4 +1,5 @@
 // Where the performance has got to.
+import ../rules/session { Session }
 import ../rules/tune { beat_tick, lead_in, ticks_per_second }
 import ../sound/sounds { Sound, has_latch_at, note_at }
 import ../sound/speaker { Speaker }
@@ -63,8 +64,8 @@ task perform {
 
 fn advance(ticks: F64) {
   // Each tick's note is sounded once, as that tick begins.
-  claim before sound_note(tick, _) { last workshop.advance returned begun and begun == tick }
-  claim sound_note.calls.size == if workshop.advance returned some(_) { 1 } else { 0 }
+  claim before sound_note(tick, _) { last Session.advance returned begun and begun == tick }
+  claim sound_note.calls.size == if Session.advance returned some(_) { 1 } else { 0 }
 
   reached = workshop.advance(ticks) else return
   delay = max(0.0, latency - workshop.session.share / F64(ticks_per_second))
