@@ -91,12 +91,12 @@ fn Bookings.provide(edit self, tune: Tune, beat: Int, policy: Policy) -> Miss? {
   // Before the note is given up, a robot that was to wait at home tries setting off at once.
   for edit (hammer, trip) in failed {
     free_at = @robots[trip.robot].free_at
-    if trip.start <= free_at or not may_gain_by_haste(@floor, @distances, @routes, trip) {
-      continue
-    }
+    if trip.start <= free_at { continue }
+    is_worth_trying = may_gain_by_haste(@floor, @distances, @routes, trip)
 
+    // The reason for a miss goes by this start, even if it isn't tried.
     trip.start = free_at
-    if @deliver(tune, pitch, due, hammer, trip) { return none }
+    if is_worth_trying and @deliver(tune, pitch, due, hammer, trip) { return none }
   }
 
   @reason(pitch, failed.map(((_, trip)) => trip))

@@ -1,5 +1,5 @@
 import ../rules/design { Design }
-import ../rules/samples { floor_after, random_design, tune_of }
+import ../rules/samples { design_of, floor_after, random_design, tune_of }
 import ../rules/show { Show }
 import ../rules/songbook { Piece }
 import ../rules/tune { Pace }
@@ -58,4 +58,11 @@ test "a miss is canceled just if its chime is up by its tick" {
   expect bookings.provide(tune, 4, :keep_soonest) is none
   rings = Show(floor, tune, bookings.orders()).cues[3] is :ring(_, _)
   expect (bookings.misses[3] is none) == rings
+}
+
+test "a robot that's blocked however soon it sets off is jammed, and not late" {
+  floor =
+    "..RD.........xH.....Fx...xxxxe.xxx.G....dBxc.x..x.x.xR................R..A.xx..x.x......E.C"
+  design = design_of("{floor}-.CCEcedC.Dd.AB..EBBFCBE.d.F.BceCDEG.cBGEddGEAdBeA.ECFCEA-4")
+  expect checked_misses(design, :keep_busiest).has(:jammed)
 }
