@@ -34,6 +34,13 @@ test "a tune can be typed, and the cursor stays on the grid" {
   expect score(tab) == "GD.C"
 }
 
+test "after a click on the ruler, Delete erases that beat's note" {
+  tab = open_tab("/")
+  tab.click("Go to bar 1, beat 3")
+  tab.press("delete")
+  expect score(tab).starts_with("EE.G")
+}
+
 test "a gentler tempo or another robot clears the marks" {
   tab = open_tab("/")
   (button, times) = each(("Slower", 2), ("Add a robot", 1))
