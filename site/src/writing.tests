@@ -41,6 +41,27 @@ test "after a click on the ruler, Delete erases that beat's note" {
   expect score(tab).starts_with("EE.G")
 }
 
+test "however the focus came to a beat, a key writes there and nowhere else" {
+  set_time_limit(120s)
+  tab = open_tab("/")
+  for button in ["Your tune", "Remove the last bar"] { tab.click(button) }
+  tab.focus("G in bar 2, beat 2")
+  for _ in 0..2 {
+    match each("ruler", "last cell", "left", "right", "]") {
+      "ruler" => tab.click(css("#ruler-{each(0, 11)}"))
+      "last cell" => tab.focus(css("#cell-11-c"))
+      key => tab.press(key)
+    }
+  }
+
+  // This brings the last bar back, and leaves the focus where it is.
+  tab.press("ctrl+z")
+  label = tab.name_of(css(".beat :focus"))
+  tab.press("b")
+  written = tab.name_of(css(".cell[aria-pressed=true]"))
+  expect written.cut_text("bar").1 == label.cut_text("bar").1
+}
+
 test "a gentler tempo or another robot clears the marks" {
   tab = open_tab("/")
   (button, times) = each(("Slower", 2), ("Add a robot", 1))
