@@ -10,7 +10,7 @@ import ./lanes { Lanes }
 // In pixels. A score that doesn't fit at this width scrolls.
 const least_beat_width = 21
 
-// The one cell that the Tab key stops at.
+// The one cell that the Tab key stops at, and that the keys act on. It follows the focus.
 var last_visited = (0, Pitch.c)
 live cursor = (min(@last_visited.0, workshop.design.tune.notes.size - 1), @last_visited.1)
 
@@ -67,6 +67,7 @@ view Beat(beat: Int, cue: Cue, is_now: Bool) {
       class="plain ruler"
       tabindex="-1"
       aria-label="Go to {beat_name(beat)}"
+      on.focus={@last_visited.0 = beat}
       on.click={playback.go_to(beat)}
     >
       if cue is :clunk(_) {
@@ -131,6 +132,7 @@ fn pitch_typed(event: KeyEvent) -> Pitch? {
 }
 
 fn visit(beat: Int, step: Int) {
-  @last_visited = (max(beat, 0), Pitch.all[step.clamp(0, pitch_count - 1)])
+  last_beat = workshop.design.tune.notes.size - 1
+  @last_visited = (beat.clamp(0, last_beat), Pitch.all[step.clamp(0, pitch_count - 1)])
   Window.focus("cell-{@cursor.0}-{@cursor.1.name}")
 }
