@@ -69,3 +69,19 @@ test "the keys clear a crate and move a shelf" {
   expect is_at(tab, ".shelf[data-pitch=c]", 2, 1) and tab.count(css(".crate")) == 3
   expect tab.texts(css(".stage .sr-only")) == ["Aisle, column 3, row 3"]
 }
+
+test "a thing that was picked up by the keys is put down by a click or a tap" {
+  tab = open_tab("/")
+  floor = css("#floor")
+  tab.focus(floor)
+  for key in ["right", "right", "enter", "down"] { tab.press(key) }
+  if each(true, false) {
+    drag(tab, (9, 1), (9, 1))
+  } else {
+    tab.finger_down(floor, 586.0, 106.0)
+    tab.finger_up()
+  }
+
+  point_at(tab, 5, 5)
+  expect is_at(tab, ".shelf[data-pitch=c]", 9, 1) and tab.count(css(".crate")) == 4
+}
