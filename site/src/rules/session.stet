@@ -40,6 +40,9 @@ pub fn Session.adopt(edit self, take design: Design) {
 }
 
 pub fn Session.begin_gesture(edit self, tile: Tile) {
+  // Otherwise the gesture that's under way would be lost.
+  require @pending is none
+
   @rewind()
   @pending = Gesture.begin(@settled.floor, tile)
 }
