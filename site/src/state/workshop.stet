@@ -77,7 +77,10 @@ pub fn redo() {
   if @history.redo(edit next) { keep(next) }
 }
 
-pub fn begin_gesture(tile: Tile) { @session.begin_gesture(tile) }
+// If something is already held, as when the keys picked it up, this takes it to the tile.
+pub fn begin_gesture(tile: Tile) {
+  if @session.pending is none { @session.begin_gesture(tile) } else { continue_gesture(tile) }
+}
 
 pub fn continue_gesture(tile: Tile) { @session.continue_gesture(tile) }
 
