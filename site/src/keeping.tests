@@ -1,5 +1,6 @@
-import test_tabs { css, open_blank_tab, open_tab, role, wait }
+import test_tabs { BrowserTab, css, open_blank_tab, open_tab, role, wait }
 import ./driver { FakeSpeaker, drag, score }
+import ./rules/songbook { Piece }
 import ./sound/speaker { Speaker }
 
 with test_tabs, Speaker = FakeSpeaker {}
@@ -27,6 +28,24 @@ test "a better floor earns a lasting star, and another robot doesn't" {
   tab.click("Remove a robot")
   tab.reload()
   expect tab.count(css(".star")) == 1 and tab.count(css(".met")) == 0
+}
+
+// Opens the page with this floor and tempo as the draft of Ode to Joy.
+fn open_ode(floor: Str, pace: Int) -> BrowserTab {
+  code = "{floor}-{Piece.ode.original().tune.letters()}-{pace}"
+  tab = open_blank_tab()
+  tab.store(:local, "workshop", `{"drafts":[["ode","` + code + `"]]}`)
+  tab.visit("/")
+  tab
+}
+
+test "a floor isn't said to ring the song at a tempo at which it clunks" {
+  floor =
+    ".x.xA..x.....B..........D.H..C......R.....H..F....G...x...........c.R.d.e................E."
+  tab = open_ode(floor, 3)
+  expect tab.has_text(css(".challenge.met"), "at tempo 120")
+  tab.click("Slower")
+  expect tab.texts(css(".stepper b"))[0] == "90" and tab.is_visible("1 clunk")
 }
 
 test "two tabs keep each other's work, and one interrupts the other only for the same piece" {
