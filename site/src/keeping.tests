@@ -48,6 +48,16 @@ test "a floor isn't said to ring the song at a tempo at which it clunks" {
   expect tab.texts(css(".stepper b"))[0] == "90" and tab.is_visible("1 clunk")
 }
 
+test "however a challenge is met, the page names the settings that met it" {
+  floor =
+    ".x.x.F.C.....d...H..H.....x......G.R......A..D.......E.......c....B.x..R...............e..."
+  tab = open_ode(floor, 4)
+  tab.click(each("Faster", "Remove a robot", "Remove a hammer"))
+  [tempo, robots, _, hammers] = tab.texts(css(".stepper b")) else panic("there are four settings")
+  named = tab.texts(css(".challenge.met"))[0].words().list().filter(it => it.to_int() is not none)
+  expect named.join(" ") == "{tempo} {robots} {hammers}"
+}
+
 test "two tabs keep each other's work, and one interrupts the other only for the same piece" {
   (first, second) = (open_tab("/"), open_tab("/"))
   first.click("Play")
