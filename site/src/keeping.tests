@@ -21,6 +21,7 @@ test "a better floor earns a lasting star, and another robot doesn't" {
   tab = open_tab("/")
   tab.click("Add a robot")
   expect tab.count(css(".star, .met")) == 0
+  expect tab.has_text(css(".challenge"), "at tempo 90 with 2 robots and 2 hammers")
   tab.click("Remove a robot")
   drag(tab, (2, 0), (9, 0))
   expect tab.texts(css(".challenge"))

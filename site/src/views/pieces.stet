@@ -1,6 +1,7 @@
 // The songbook's tabs, and the challenge for the piece that's open.
 import icons { Icon }
 import widgets/tabs
+import ../rules/design { Design }
 import ../rules/songbook { Piece }
 import ../rules/tune { beats_per_minute }
 import ../state/workshop
@@ -29,17 +30,17 @@ pub view Challenge() {
     <Icon name={icons.star}/>
     <span>
       if @is_met {
-        <b>"Challenge met! "</b> "This floor rings the song {terms_of(workshop.piece)}."
+        <b>"Challenge met! "</b> "This floor rings the song {terms_of(workshop.design)}."
       } else {
-        <b>"Challenge: "</b> "find a floor plan that rings the song {terms_of(workshop.piece)}."
+        terms = terms_of(workshop.piece.original())
+        <b>"Challenge: "</b> "find a floor plan that rings the song {terms}."
       }
     </span>
   </p>
 }
 
-fn terms_of(piece: Piece) -> Text {
-  floor = piece.original().floor
-  robots = floor.count(:dock).with_noun("robot", "robots")
-  hammers = floor.count(:hammer).with_noun("hammer", "hammers")
-  "at tempo {beats_per_minute(piece.pace)} with {robots} and {hammers}"
+fn terms_of(design: Design) -> Text {
+  robots = design.floor.count(:dock).with_noun("robot", "robots")
+  hammers = design.floor.count(:hammer).with_noun("hammer", "hammers")
+  "at tempo {beats_per_minute(design.tune.pace)} with {robots} and {hammers}"
 }
