@@ -57,6 +57,13 @@ test "a robot with time to spare doesn't wait at home until it's too late" {
   expect plan(floor_of(long_way_round), tune).show.clunk_count() == 0
 }
 
+// Parked robots make the trip longer than it looks, so it matters which side B is taken from.
+test "a robot tries the other side of a shelf before a note is given up" {
+  floor =
+    "x.x..F......x..ex..R...x...x........dR.B..x....xxAH...D.x...x..G.x....cR.Rx...x.ERC.....x.."
+  expect plan(floor_of(floor), tune_of("B...", 4)).misses[0] is none
+}
+
 test "a hammer that was loaded from another room isn't taken for a wall" {
   floor = floor_of("EFGABcdexxxxx xxxxxxxxxxxxx CRHRDxxxxxxxx" + "x".repeat(52))
   expect plan(floor, tune_of("CDE.", 6)).misses
