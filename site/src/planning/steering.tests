@@ -1,4 +1,5 @@
-import ../rules/samples { floor_of }
+import ../rules/pitch { Pitch }
+import ../rules/samples { floor_of, random_design }
 
 // One narrow aisle, on tiles 13 to 19, with a siding on tile 31 and the hammer on tile 20.
 const corridor = """
@@ -45,6 +46,34 @@ test "a robot that's early waits without fidgeting" {
 test "a deadline is kept to the tick" {
   expect steer_first([], [Stop { tile: 20, closes: 7 }]) is not none
   expect steer_first([], [Stop { tile: 20, closes: 6 }]) is none
+}
+
+// The fewest ticks in which a robot that's alone could fetch a chime and hang it.
+fn quickest(floor: Floor, distances: Distances, dock: Tile, shelf: Tile, hammer: Tile) -> Int {
+  neighbors[shelf]
+      .filter(side => floor.is_drivable(side))
+      .map(side => distances.between(dock, side) + 1 + distances.between(side, hammer) + 1)
+      .min()
+    else unreachable
+}
+
+test "parked robots delay a trip just as much as crates would, to the tick" (seed: u32) {
+  set_time_limit(120s)
+  floor = random_design(seed).floor
+  (docks, hammer) = (floor.tiles_with(:dock), floor.tiles_with(:hammer)[0])
+  var letters = floor.letters().into_bytes()
+  for dock in docks[1..] { letters[dock] = 'x' }
+  crated = floor_of(letters.utf8_lossy())
+  (distances, detours, routes) = (Distances(floor), Distances(crated), docks.map(it => Route(it)))
+  for pitch in Pitch.all {
+    shelf = floor.shelf_of(pitch)
+    needed = quickest(crated, detours, docks[0], shelf, hammer)
+    for closes in if needed < unreachable { [needed - 1, needed] } else { [24, 99] } {
+      stops: List<Stop> = [Stop { tile: shelf }, Stop { tile: hammer, closes }]
+      route = steer(floor, distances, routes, Trip { robot: 0, start: 0, stops })
+      expect (route is not none) == (needed <= closes)
+    }
+  }
 }
 
 test "a robot holds back for one that's coming the other way" {
