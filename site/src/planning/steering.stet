@@ -106,11 +106,12 @@ type Search {
   dock: Tile,
   // No other robot crosses the dock from this tick on.
   dock_clear_at: Int,
-  // Nothing else changes from this tick on, so later ticks count as the same, and the search ends.
+  // Nothing else changes from this tick on, so later ticks share a key, and the search ends.
   settled_at: Int,
   nodes: List<Node> = [],
   frontier: Heap<Outlook> = Heap(),
-  visited: Set<Int> = Set(),
+  // The earliest tick at which each key has been visited.
+  visited: Map<Int, Int> = Map(),
 }
 
 fn Search.new(routes: [Route], trip: Trip) -> Search {
@@ -147,9 +148,14 @@ fn Search.key_of(self, node: Node) -> Int {
   (node.stops_made * (@settled_at + 1) + min(node.tick, @settled_at)) * tile_count + node.tile
 }
 
+// Getting somewhere sooner than before is worth another visit, since it may be in time for a stop.
+fn Search.has_visited(self, node: Node) -> Bool {
+  @visited.get(@key_of(node)) is some(tick) and tick <= node.tick
+}
+
 // Adds a node to the frontier, unless it's already too late for one of the stops.
 fn Search.offer(edit self, distances: Distances, trip: Trip, node: Node) {
-  if @visited.has(@key_of(node)) { return }
+  if @has_visited(node) { return }
 
   var tile = node.tile, tick = node.tick, tiles_left = 0
   for i in node.stops_made..trip.stops.size {
@@ -178,9 +184,9 @@ fn Search.offer(edit self, distances: Distances, trip: Trip, node: Node) {
 fn Search.next(edit self) -> Int? {
   loop {
     outlook = try @frontier.pop((a, b) => a.is_better(b))
-    key = @key_of(@nodes[outlook.node])
-    if not @visited.has(key) {
-      @visited.add(key)
+    node = @nodes[outlook.node]
+    if not @has_visited(node) {
+      @visited[@key_of(node)] = node.tick
       return outlook.node
     }
   }
