@@ -101,6 +101,18 @@ test "a change calls off the search for a hint" {
   expect tab.is_visible("Suggest a move") and tab.count(css(".hint-arrow")) == 0
 }
 
+// Planning takes no time by a test's clock, so this looks at when it's done.
+test "advice waits for the show, which it would hold up" {
+  tab = open_tab("/")
+  for button in ["Play", "Suggest a move"] { tab.click(button) }
+  wait(3s)
+  expect tab.count(css(".remedies button, .hint-arrow")) == 0
+  expect tab.is_visible("Waiting for the show to stop…")
+  tab.click("Pause")
+  wait(1s)
+  expect tab.count(css(".remedies button")) == 3 and tab.count(css(".hint-arrow")) == 1
+}
+
 test "the page says so when it finds no move that helps" {
   tab = open_tab("/#CDEFGABcdexxxRxH{"x".repeat(75)}-C...-6")
   tab.click("Suggest a move")
