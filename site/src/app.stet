@@ -2,8 +2,10 @@ import widgets/dialog
 import widgets/tabs
 import widgets/toasts
 import widgets/tooltips
+import ./planning/advice
 import ./rules/session { Session }
 import ./sound/speaker { Speaker, WebAudio }
+import ./state/adviser
 import ./state/playback
 import ./state/workshop
 import ./views/help { Help }
@@ -26,6 +28,10 @@ claim never uses playback.sound_note except [playback.advance, playback.audition
 
 // Nothing else lets time go by, which would pass over that tick's note.
 claim never uses Session.advance except [playback.advance]
+
+// A remedy is tried only by way of `best_of`, which claims that the show isn't playing.
+claim never uses advice.try_out except [adviser.try_remedy]
+claim never uses adviser.try_remedy except [adviser.best_of]
 
 view Page() {
   <div class="app dark" on.keydown={keys.press(event)}>

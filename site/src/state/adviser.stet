@@ -1,6 +1,7 @@
 // Tries out remedies in the background, since planning them all at once would hold up the page.
 import ../planning/advice { Advice, Remedy, moves_to_try, remedy_groups, try_out }
 import ../rules/design { Design }
+import ./playback
 import ./workshop
 
 // Advice is shown only for the design that it was worked out for.
@@ -16,7 +17,7 @@ task find_offers {
   design = workshop.design
   var helpful = List<Advice>()
   for group in remedy_groups(design) {
-    if await best_of(design, group) is some(best) { helpful.push(best) }
+    if await best_of(group) is some(best) { helpful.push(best) }
   }
 
   @advised = design
@@ -37,19 +38,21 @@ pub fn ask_for_hint() {
 task find_hint {
   run while @hint == :looking
 
-  design = workshop.design
-  best = await best_of(design, moves_to_try(design))
+  best = await best_of(moves_to_try(workshop.design))
   @latest_hint = if best is some(move) { :found(move) } else { :stumped }
 }
 
 // The first of the remedies that leave the fewest clunks, if that's fewer than there are now.
-fn best_of(design: Design, remedies: [Remedy]) -> Advice? {
+fn best_of(remedies: [Remedy]) -> Advice? {
+  // Planning one can take longer than a beat, and no frame is drawn or note sounded meanwhile.
+  claim before try_remedy(_) { not playback.is_playing }
+
   var best: Advice? = none
   var fewest = workshop.plan.show.clunk_count()
   for remedy in remedies {
     if fewest == 0 { break }
     await sleep(1ms)
-    tried = try_out(copy design, remedy)
+    tried = try_remedy(remedy)
     if tried.clunks_left < fewest {
       fewest = tried.clunks_left
       best = tried
@@ -58,3 +61,5 @@ fn best_of(design: Design, remedies: [Remedy]) -> Advice? {
 
   best
 }
+
+fn try_remedy(remedy: Remedy) -> Advice { try_out(workshop.design, remedy) }
