@@ -52,6 +52,9 @@ fn best_of(remedies: [Remedy]) -> Advice? {
   for remedy in remedies {
     if fewest == 0 { break }
     await sleep(1ms)
+
+    // The prover doesn't learn from `await until`, so the loop tests it again.
+    while playback.is_playing { await until not playback.is_playing }
     tried = try_remedy(remedy)
     if tried.clunks_left < fewest {
       fewest = tried.clunks_left

@@ -3,6 +3,7 @@ import icons { Icon }
 import ../planning/advice { Advice, Remedy }
 import ../rules/tune { beats_per_minute }
 import ../state/adviser
+import ../state/playback
 import ../state/workshop
 import ./geometry { center_of }
 
@@ -12,6 +13,7 @@ pub view Remedies() {
       :unasked => <button on.click={adviser.ask_for_hint()}>
         <Icon name={icons.lightbulb}/>"Suggest a move"
       </button>
+      :looking if playback.is_playing => <button disabled>"Waiting for the show to stop…"</button>
       :looking => <button disabled aria-busy="true">"Trying other floor plans…"</button>
       :found(offer) => <Offer offer={offer}/>
       :stumped => <button disabled>"Found no single move that helps"</button>
