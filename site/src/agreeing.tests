@@ -4,7 +4,8 @@ import test_tabs { BrowserTab, css, open_tab, wait }
 import ./driver { FakeSpeaker, heard, is_at, marks_of, score }
 import ./planning/planner { plan }
 import ./rules/pitch { Pitch }
-import ./rules/samples { random_design }
+import ./rules/samples { design_of, random_design }
+import ./rules/songbook { Piece }
 import ./rules/tile { Tile }
 import ./sound/speaker { Speaker }
 
@@ -63,7 +64,25 @@ test "each note is heard once, on time and as it was marked" {
     }
   }
 
+  // The speaker is told to start each sound at once, or within a few frames.
+  expect Speaker.play.calls.all(call => 0.0 <= call.args.delay_seconds <= 0.05)
   expect score(tab) == marks_of(cues)
+}
+
+test "every beat of the longest tune sounds as it's marked, when it's jumped to or written" {
+  set_time_limit(120s)
+  design = design_of("{Piece.canon.original().floor.letters()}-{"CEGAcdeB".repeat(8)}-4")
+  cues = plan(design.floor, design.tune).show.cues
+  tab = open_tab("/#{design.code()}")
+  for beat in 0..64 {
+    tab.click(css("#ruler-{beat}"))
+    expect tab.count(css(".now #ruler-{beat}")) == 1
+
+    // Typing the note that's already there leaves the plan as it is.
+    tab.press(["c", "e", "g", "a", "shift+c", "shift+d", "shift+e", "b"][beat % 8])
+  }
+
+  expect heard() == marks_of(cues.flat_map(cue => List.filled(2, cue)))
 }
 
 test "a beat's picture is the show's, with a chime at a hammer just if it rings" {

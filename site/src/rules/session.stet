@@ -67,6 +67,7 @@ pub fn Session.set_playing(edit self, is_playing: Bool) {
 
 pub fn Session.seek(edit self, tick: Int) {
   require @pending is none
+  claim @tick == tick
 
   @tick = tick
   @share = 0.0

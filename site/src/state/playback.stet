@@ -41,6 +41,7 @@ pub fn go_to(beat: Int) {
 // Sounds one beat as it will be in the show, so a note that can't be delivered is a clunk here too.
 pub fn audition(beat: Int) {
   claim before sound_note(tick, _) { tick == beat_tick((old workshop.design).tune.pace, beat) }
+  claim sound_note.calls.size == 1
 
   struck_at = workshop.design.tune.tick_of(beat)
   Speaker.wake()
