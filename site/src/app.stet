@@ -23,7 +23,7 @@ with Speaker = WebAudio {}
 // No handler or task can make a sound except by these, which claim that it's the show's.
 claim never uses Speaker.play except [playback.sound_note, playback.sound_latch]
 
-// A note sounds only as the show reaches it, or when the player asks to hear its beat.
+// A note sounds only as the show reaches it, or when a handler asks to hear its beat.
 claim never uses playback.sound_note except [playback.advance, playback.audition]
 
 // Nothing else lets time go by, which would pass over that tick's note.
