@@ -1,5 +1,5 @@
-import test_tabs { css, open_tab }
-import ./driver { FakeSpeaker, drag, is_at, start_drag }
+import test_tabs { BrowserTab, css, open_tab }
+import ./driver { FakeSpeaker, drag, is_at, score, start_drag }
 import ./sound/speaker { Speaker }
 
 with test_tabs, Speaker = FakeSpeaker {}
@@ -38,4 +38,35 @@ test "Undo can't reach into another piece, or erase another tab's work" {
   tab.click("Slower")
   if each(true, false) { tab.click("Canon") } else { open_tab("/").click("Add a robot") }
   expect tab.is_disabled("Undo")
+}
+
+fn write_chord(tab: BrowserTab) {
+  for button in ["Your tune", "C in bar 1, beat 1", "E in bar 1, beat 2", "G in bar 1, beat 3"] {
+    tab.click(button)
+  }
+}
+
+const chord = "CEG............."
+const silence = "................"
+
+test "Undo and Redo outlast a look at another piece" {
+  tab = open_tab("/")
+  write_chord(tab)
+  for button in ["More", "Clear the notes", "Canon"] { tab.click(button) }
+  expect tab.is_disabled("Undo")
+  for button in ["Your tune", "Undo"] { tab.click(button) }
+  expect score(tab) == chord
+  for button in ["Canon", "Your tune", "Redo"] { tab.click(button) }
+  expect score(tab) == silence
+}
+
+test "another tab's edit empties the history of that piece alone, though it isn't open" {
+  tab = open_tab("/")
+  other = open_tab("/")
+  for button in ["Slower", "Canon", "Slower"] { tab.click(button) }
+  other.click("Add a robot")
+  tab.click("Undo")
+  expect tab.texts(css(".stepper b")) == ["90", "2", "7", "2"]
+  tab.click("Ode to Joy")
+  expect tab.texts(css(".stepper b")) == ["72", "3", "8", "2"] and tab.is_disabled("Undo")
 }
