@@ -1,5 +1,6 @@
 import test_tabs { BrowserTab, css, open_tab }
 import ./driver { FakeSpeaker, drag, is_at, score, start_drag }
+import ./rules/songbook { Piece }
 import ./sound/speaker { Speaker }
 
 with test_tabs, Speaker = FakeSpeaker {}
@@ -69,4 +70,30 @@ test "another tab's edit empties the history of that piece alone, though it isn'
   expect tab.texts(css(".stepper b")) == ["90", "2", "7", "2"]
   tab.click("Ode to Joy")
   expect tab.texts(css(".stepper b")) == ["72", "3", "8", "2"] and tab.is_disabled("Undo")
+}
+
+test "Undo and Redo don't erase a save that this tab never heard of" {
+  tab = open_tab("/")
+  for button in ["Slower", "Slower", "Undo"] { tab.click(button) }
+  is_away = each(false, true)
+  if is_away { tab.click("Canon") }
+  var theirs = Piece.ode.original()
+  theirs.floor.add(:robot)
+  tab.store(:local, "workshop", `{"drafts":[["ode","` + theirs.code() + `"]]}`, is_heard: false)
+  if is_away {
+    tab.click("Ode to Joy")
+    expect tab.is_disabled("Undo")
+  }
+
+  tab.press(each("ctrl+z", "ctrl+shift+z"))
+  expect tab.texts(css(".stepper b")) == ["90", "3", "8", "2"]
+  expect tab.is_disabled("Undo") and tab.is_disabled("Redo")
+}
+
+test "Undo works when nothing can be saved" {
+  tab = open_tab("/")
+  tab.click("Slower")
+  tab.set_storage_full(true)
+  for button in ["Add a robot", "Add a robot", "Canon", "Ode to Joy", "Undo"] { tab.click(button) }
+  expect tab.texts(css(".stepper b")) == ["72", "3", "8", "2"]
 }

@@ -23,7 +23,13 @@ pub live mastered = @saved.value.mastered
 
 pub var piece = @saved.value.last_opened
 pub var session = Session(draft_of(@piece))
-pub var history = versions.History<Design>.new()
+
+// A piece's steps are good only for the draft that this tab left it at.
+type Past { left_at: Design, steps: versions.History<Design> = versions.History<Design>.new() }
+
+var pasts = Map<Piece, Past>()
+pub live can_undo = @pasts.get(@piece) is some(past) and past.steps.can_undo()
+pub live can_redo = @pasts.get(@piece) is some(past) and past.steps.can_redo()
 
 live settled = @session.settled
 pub live pending = @session.pending
@@ -44,37 +50,46 @@ pub fn open(wanted: Piece) {
   finish_gesture()
   @piece = wanted
   @saved.change(it => it.last_opened = wanted)
-  load()
+  @session.adopt(draft_of(wanted))
 }
 
-// Another tab has saved something, which may be this piece.
+// Another tab may have saved any of the pieces.
 fn catch_up() {
-  if draft_of(@piece) != @settled { load() }
-}
+  for other in Piece.all {
+    if @pasts.get(other) is some(past) and past.left_at != draft_of(other) {
+      _ = @pasts.swap_remove(other)
+    }
+  }
 
-fn load() {
-  @history.clear()
-  @session.adopt(draft_of(@piece))
+  if draft_of(@piece) != @settled { @session.adopt(draft_of(@piece)) }
 }
 
 // Makes a change, as one step that can be undone.
 pub fn change(make_change: fn(edit Design)) {
   var next = @design
   make_change(edit next)
-  if next != @settled { @history.record(@settled) }
+  if next != @settled {
+    @pasts.get_or_insert(@piece, Past { left_at: @settled }).steps.record(@settled)
+  }
+
   keep(next)
 }
 
 // During a gesture, that's the thing to undo.
 pub fn undo() {
   if @pending is not none { return abandon_gesture() }
-  var next = @settled
-  if @history.undo(edit next) { keep(next) }
+  retrace((edit steps, edit design) => steps.undo(edit design))
 }
 
-pub fn redo() {
+pub fn redo() { retrace((edit steps, edit design) => steps.redo(edit design)) }
+
+fn retrace(take_step: fn(edit versions.History<Design>, edit Design) -> Bool) {
+  // Word of another tab's save can be late, or lost.
+  @saved.read_again()
+  catch_up()
+
   var next = @settled
-  if @history.redo(edit next) { keep(next) }
+  if edit @pasts.get(@piece) is some(past) and take_step(edit past.steps, edit next) { keep(next) }
 }
 
 // If something is already held, as when the keys picked it up, this takes it to the tile.
@@ -109,6 +124,7 @@ pub fn advance(ticks: F64) -> Int? { @session.advance(ticks) }
 
 fn keep(take next: Design) {
   @session.adopt(next)
+  if edit @pasts.get(@piece) is some(past) { past.left_at = @settled }
   (current, code) = (@piece, @settled.code())
   is_mastered = current.is_mastered_by(@plan.show)
   @saved.change(it => {

@@ -10,7 +10,7 @@ pub view Toolbar() {
     class="ghost icon"
     aria-label="Undo"
     data-tip="Undo"
-    disabled={not workshop.history.can_undo()}
+    disabled={not workshop.can_undo}
     on.click={workshop.undo()}
   >
     <Icon name={icons.undo_2}/>
@@ -19,7 +19,7 @@ pub view Toolbar() {
     class="ghost icon"
     aria-label="Redo"
     data-tip="Redo"
-    disabled={not workshop.history.can_redo()}
+    disabled={not workshop.can_redo}
     on.click={workshop.redo()}
   >
     <Icon name={icons.redo_2}/>
