@@ -78,3 +78,12 @@ pub fn drag(tab: BrowserTab, from: (Int, Int), to: (Int, Int)) {
   start_drag(tab, from, to)
   tab.pointer_up()
 }
+
+pub fn write_chord(tab: BrowserTab) {
+  for button in ["Your tune", "C in bar 1, beat 1", "E in bar 1, beat 2", "G in bar 1, beat 3"] {
+    tab.click(button)
+  }
+}
+
+// What `score` reads after `write_chord`.
+pub const chord = "CEG............."

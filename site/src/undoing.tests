@@ -1,5 +1,5 @@
-import test_tabs { BrowserTab, css, open_tab }
-import ./driver { FakeSpeaker, drag, is_at, score, start_drag }
+import test_tabs { css, open_tab }
+import ./driver { FakeSpeaker, chord, drag, is_at, score, start_drag, write_chord }
 import ./rules/songbook { Piece }
 import ./sound/speaker { Speaker }
 
@@ -41,15 +41,6 @@ test "Undo can't reach into another piece, or erase another tab's work" {
   expect tab.is_disabled("Undo")
 }
 
-fn write_chord(tab: BrowserTab) {
-  for button in ["Your tune", "C in bar 1, beat 1", "E in bar 1, beat 2", "G in bar 1, beat 3"] {
-    tab.click(button)
-  }
-}
-
-const chord = "CEG............."
-const silence = "................"
-
 test "Undo and Redo outlast a look at another piece" {
   tab = open_tab("/")
   write_chord(tab)
@@ -58,7 +49,7 @@ test "Undo and Redo outlast a look at another piece" {
   for button in ["Your tune", "Undo"] { tab.click(button) }
   expect score(tab) == chord
   for button in ["Canon", "Your tune", "Redo"] { tab.click(button) }
-  expect score(tab) == silence
+  expect score(tab) == ".".repeat(16)
 }
 
 test "another tab's edit empties the history of that piece alone, though it isn't open" {
