@@ -1,5 +1,5 @@
 import test_tabs { css, open_tab }
-import ./driver { FakeSpeaker, chord, score, write_chord }
+import ./driver { FakeSpeaker, chord, design_in, score, write_chord }
 import ./sound/speaker { Speaker }
 
 with test_tabs, Speaker = FakeSpeaker {}
@@ -23,4 +23,48 @@ test "a song asks only about what the player has put into it" {
   expect score(tab) == "EEFGGFEDCCDEEDD.EEFGGFEDCCDEDCC."
   for button in ["More", "Start this piece over", "Start over"] { tab.click(button) }
   expect tab.count(css("#floor .robot")) == 2 and tab.is_visible("3 clunks")
+}
+
+// Each is some buttons to press, what would then go on starting over, and what on clearing.
+const changes: List<(List<Text>, Text, Text)> = [
+  ([], "", ""),
+  (["Slower", "Faster"], "", ""),
+  (["Slower"], "tempo", ""),
+  (["Add a hammer"], "floor", ""),
+  (["E in bar 1, beat 1"], "notes", "16 notes"),
+  (["Remove the last bar", "Add a robot"], "notes and floor", "14 notes"),
+  (["More", "Clear the notes"], "notes", ""),
+  (
+    ["More", "Clear the notes", "C in bar 1, beat 1", "Slower", "Add a robot"],
+    "notes, floor and tempo",
+    "1 note",
+  ),
+]
+
+test "whatever would be lost is named first, and goes only on a yes, in one step" {
+  set_time_limit(120s)
+  tab = open_tab("/")
+  tab.click("Big Ben")
+  original = design_in(tab)
+  (buttons, changed, erased) = each(changes)
+  for button in buttons { tab.click(button) }
+  before = design_in(tab)
+  var cleared = before
+  cleared.tune.notes.fill(none)
+  (item, loss, no, yes, after) = each(
+    ("Start this piece over", changed, "Keep my changes", "Start over", original),
+    ("Clear the notes", erased, "Keep the notes", "Clear", cleared),
+  )
+
+  for button in ["More", item] { tab.click(button) }
+  if not loss.is_empty() {
+    expect tab.has_text(css("dialog"), "Big Ben") and tab.has_text(css("dialog"), "its {loss}.")
+    tab.click(no)
+    expect design_in(tab) == before
+    for button in ["More", item, yes] { tab.click(button) }
+  }
+
+  expect tab.count(css("dialog")) == 0 and design_in(tab) == after
+  if after != before { tab.click("Undo") }
+  expect design_in(tab) == before
 }

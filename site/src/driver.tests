@@ -1,5 +1,7 @@
 // Steps and questions that the page tests share.
 import test_tabs { BrowserTab, css }
+import ./rules/design { Design }
+import ./rules/samples { design_of }
 import ./rules/show { Cue }
 import ./sound/sounds { Sound }
 import ./sound/speaker { Speaker }
@@ -62,6 +64,13 @@ pub fn marks_of(cues: [Cue]) -> Text {
   }
 
   text
+}
+
+// A real click would move the focus, and so end a gesture.
+pub fn design_in(tab: BrowserTab) -> Design {
+  tab.fire_event("Copy a link", "click")
+  link = tab.copied() else panic("nothing was copied")
+  design_of(link.cut('#').1 else "")
 }
 
 pub fn point_at(tab: BrowserTab, column: Int, row: Int) {

@@ -1,10 +1,8 @@
 // A player who edits, undoes, seeks and changes pieces in any order, with a second tab open.
 import random
 import test_tabs { BrowserTab, css, open_tab, role, wait }
-import ./driver { FakeSpeaker, heard, marks_of, score }
+import ./driver { FakeSpeaker, design_in, heard, marks_of, score }
 import ./planning/planner { plan }
-import ./rules/design { Design }
-import ./rules/samples { design_of }
 import ./sound/speaker { Speaker }
 
 with test_tabs, Speaker = FakeSpeaker {}
@@ -26,13 +24,6 @@ fn meddle(tab: BrowserTab, other: BrowserTab, kind: Int, choice: Size) {
 
 fn click_if_enabled(tab: BrowserTab, button: Str) {
   if tab.is_enabled(button) { tab.click(button) }
-}
-
-// A real click would move the focus, and so end a gesture.
-fn design_in(tab: BrowserTab) -> Design {
-  tab.fire_event("Copy a link", "click")
-  link = tab.copied() else panic("nothing was copied")
-  design_of(link.cut('#').1 else "")
 }
 
 test "any change stops and rewinds the show, and what plays next is what's then marked" {
