@@ -1,5 +1,6 @@
 import test_tabs { css, open_tab }
 import ./driver { FakeSpeaker, chord, design_in, score, write_chord }
+import ./rules/songbook { Piece }
 import ./sound/speaker { Speaker }
 
 with test_tabs, Speaker = FakeSpeaker {}
@@ -67,4 +68,21 @@ test "whatever would be lost is named first, and goes only on a yes, in one step
   expect tab.count(css("dialog")) == 0 and design_in(tab) == after
   if after != before { tab.click("Undo") }
   expect design_in(tab) == before
+}
+
+test "a link withdraws the question, which was about another tune" {
+  tab = open_tab("/")
+  item = each("Clear the notes", "Start this piece over")
+  for button in ["C in bar 1, beat 1", "More", item] { tab.click(button) }
+  expect tab.count(css("dialog")) == 1
+  tab.visit("/#{Piece.canon.original().code()}")
+  expect tab.count(css("dialog")) == 0 and design_in(tab) == Piece.canon.original()
+}
+
+test "what another tab writes while the question is up comes back with Undo" {
+  (tab, other) = (open_tab("/"), open_tab("/"))
+  for button in ["Slower", "More", "Start this piece over"] { tab.click(button) }
+  other.click("Add a robot")
+  for button in ["Start over", "Undo"] { tab.click(button) }
+  expect other.texts(css(".stepper b")) == ["72", "3", "8", "2"] and tab.is_disabled("Undo")
 }

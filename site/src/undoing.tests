@@ -11,6 +11,7 @@ test "clearing the notes and starting over can both be undone and redone" {
     tab.click(button)
   }
 
+  tab.click("Start over")
   expect tab.is_visible("3 clunks")
   tab.click("Undo")
   expect tab.is_visible("Nothing to deliver")
@@ -44,7 +45,7 @@ test "Undo can't reach into another piece, or erase another tab's work" {
 test "Undo and Redo outlast a look at another piece" {
   tab = open_tab("/")
   write_chord(tab)
-  for button in ["More", "Clear the notes", "Canon"] { tab.click(button) }
+  for button in ["More", "Clear the notes", "Clear", "Canon"] { tab.click(button) }
   expect tab.is_disabled("Undo")
   for button in ["Your tune", "Undo"] { tab.click(button) }
   expect score(tab) == chord

@@ -1,6 +1,7 @@
 // The buttons that act on the whole piece.
 import icons { Icon }
 import widgets/menus
+import ../state/discarding
 import ../state/sharing
 import ../state/workshop
 import ./help
@@ -37,10 +38,10 @@ pub view Toolbar() {
   </button>
   <menus.Menu class="ghost icon" aria-label="More">
     view label() { <Icon name={icons.ellipsis}/> }
-    <menus.MenuItem on.click={workshop.change(design => design.tune.notes.fill(none))}>
+    <menus.MenuItem on.click={discarding.clear_notes()}>
       "Clear the notes"
     </menus.MenuItem>
-    <menus.MenuItem on.click={workshop.change(design => design = workshop.piece.original())}>
+    <menus.MenuItem on.click={discarding.start_over()}>
       "Start this piece over"
     </menus.MenuItem>
   </menus.Menu>
