@@ -13,3 +13,27 @@ test "Space picks a menu's item, and doesn't play behind it" {
   expect tab.count(css("dialog")) == 1 and tab.texts(role(:timer)) == ["Ready"]
   expect score(tab) == chord
 }
+
+test "wherever the focus is in the menu or a question, Space does just what Enter does" {
+  set_time_limit(120s)
+  keys = each("", "down", "down down", "down enter", "down enter tab", "down down enter tab")
+  seen = ["enter", "space"].map(last => {
+    tab = open_tab("/", browser: last)
+    for button in ["Your tune", "C in bar 1, beat 1", "More"] { tab.click(button) }
+    for key in keys.words() { tab.press(key) }
+    tab.press(last)
+    expect tab.count(css(".play"), showing: "Play") == 1
+    tab.screen()
+  })
+
+  expect seen[0] == seen[1]
+}
+
+test "Space plays from the menu's button, but only once the menu has closed" {
+  tab = open_tab("/")
+  tab.click("More")
+  if each(true, false) { tab.press("escape") } else { tab.press_in("More", "space") }
+  expect tab.count(role(:menu)) == 0 and tab.is_visible("Play")
+  tab.press_in("More", "space")
+  expect tab.count(role(:menu)) == 0 and tab.is_visible("Pause")
+}
