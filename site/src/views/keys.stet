@@ -1,4 +1,5 @@
 // The keyboard shortcuts that work anywhere on the page.
+import browser
 import widgets/shortcuts { Command }
 import ../state/playback
 import ../state/workshop
@@ -20,6 +21,9 @@ pub const commands: List<Command<Shortcut>> = [
 var listener = shortcuts.Listener()
 
 pub fn press(event: KeyEvent) {
+  // An open menu needs Space for its items. A dialog's keys never come here.
+  if event.key == " " and document.query_selector("[role=menu]") is not none { return }
+
   shortcut = @listener.press(event, commands) else return
   match shortcut {
     :play => if not event.repeat { playback.toggle() }
