@@ -37,3 +37,15 @@ test "Space plays from the menu's button, but only once the menu has closed" {
   tab.press_in("More", "space")
   expect tab.count(role(:menu)) == 0 and tab.is_visible("Pause")
 }
+
+test "each pair of keys steps through the beats, and changes no note" {
+  (back, forward) = each((",", "."), ("[", "]"), ("alt+[", "alt+]"))
+  tab = open_tab("/")
+  notes = score(tab)
+  tab.click("Go to bar 2, beat 1")
+  tab.press(forward)
+  expect tab.name_of(css(".now .ruler")) == "Go to bar 2, beat 2"
+  for _ in 0..2 { tab.press(back) }
+  expect tab.name_of(css(".now .ruler")) == "Go to bar 1, beat 4"
+  expect score(tab) == notes
+}
