@@ -49,3 +49,9 @@ test "each pair of keys steps through the beats, and changes no note" {
   expect tab.name_of(css(".now .ruler")) == "Go to bar 1, beat 4"
   expect score(tab) == notes
 }
+
+test "the help lists both pairs" {
+  tab = open_tab("/")
+  tab.click("Help")
+  expect [",", ".", "[", "]"].all(key => tab.texts(css(".help kbd")).has(key))
+}

@@ -12,6 +12,8 @@ pub const commands: List<Command<Shortcut>> = [
   Command { id: :rewind, label: "Rewind", keys: "r" },
   Command { id: :back, label: "Back a beat", keys: "[" },
   Command { id: :forward, label: "Forward a beat", keys: "]" },
+  Command { id: :back, label: "Back a beat", keys: "," },
+  Command { id: :forward, label: "Forward a beat", keys: "." },
   Command { id: :mute, label: "Mute", keys: "m" },
   Command { id: :undo, label: "Undo", keys: "mod+z" },
   Command { id: :redo, label: "Redo", keys: "mod+shift+z" },
@@ -24,7 +26,9 @@ pub fn press(event: KeyEvent) {
   // An open menu needs Space for its items. A dialog's keys never come here.
   if event.key == " " and document.query_selector("[role=menu]") is not none { return }
 
-  shortcut = @listener.press(event, commands) else return
+  // Some keyboards need Option to type a bracket.
+  typed = KeyEvent { ..event, alt: event.alt and event.key is not "[" | "]" }
+  shortcut = @listener.press(typed, commands) else return
   match shortcut {
     :play => if not event.repeat { playback.toggle() }
     :rewind => workshop.rewind()
