@@ -3,10 +3,19 @@
 import assert from "node:assert/strict"
 import { start } from "./chromium.mjs"
 
-const designs = [
+const knownDesigns = [
   "A...x.e.......x.xxR.d.....x.DRR..HxH.xECx..xF........x...x............x.xR.xB.R..GH..x....c-dcdeedeeecB.Bddcde.cBBABGGEDDFECEGGAGA..Bc.EFGCCCCDDEDFcBBceeeee-12",
   "Fe...xx..R.H..cx....R.x.x.x...RRx...x.D......Exxx.R..dx.x.xxR..Bx.G....CA....H...x...xx..x.-FDCCCGGB.BcBAFG..BeeeecABG.CCEBAGGEFFFGFFFDDFDFAFGEDCDCCCCCCCCCD-8",
 ]
+
+// The longest and slowest tune, with every robot and hammer, among enough crates to jam them.
+function crowdedDesign(seed) {
+  const below = limit => (seed = (seed * 48271 + 11) % 2147483647) % limit
+  const tiles = [...("CDEFGABcdeHHHHRRRRRR" + "x".repeat(18 + below(10))).padEnd(91, ".")]
+  const floor = Array.from({ length: 91 }, () => tiles.splice(below(tiles.length), 1)[0])
+  const notes = Array.from({ length: 64 }, () => "CDEFGABcde"[below(10)])
+  return `${floor.join("")}-${notes.join("")}-12`
+}
 
 // This runs in the page.
 function install() {
@@ -69,7 +78,7 @@ async function check(tab, code) {
 
 const browser = await start(process.env.SITE ?? "site/tmp/site")
 try {
-  for (const code of designs) {
+  for (const code of [...Array.from({ length: 16 }, (_, i) => crowdedDesign(i)), ...knownDesigns]) {
     const tab = await browser.openTab()
     await check(tab, code)
     await tab.close()
