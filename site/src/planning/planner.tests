@@ -1,5 +1,6 @@
 import ../rules/design { Design }
 import ../rules/samples { design_of, floor_after, floor_of, plain_plan, random_design, tune_of }
+import ../rules/songbook { Piece }
 
 const lone_robot = plain_plan.replace("R.R", "R..")
 
@@ -104,4 +105,18 @@ test "a note isn't missed if its chime comes early for a later one" (policy: Pol
   floor =
     "...eA....R..G.....xx.......xE..c.F.....dR......H....x.....DB.......R...R.....HR.x....CR...."
   expect_promises_kept(design_of("{floor}-dededcdGEGGdBcAG-9"), policy)
+}
+
+test "each song has its known clunks at every tempo, from the fastest to the slowest" {
+  (piece, counts) = each(
+    (Piece.ode, "4 3 1 0 0 0 0 0 0 0"),
+    (Piece.twinkle, "19 21 22 20 14 14 12 11 5 2"),
+    (Piece.quarters, "3 3 3 3 3 3 3 3 2 1"),
+    (Piece.syne, "13 12 10 11 4 3 2 1 1 0"),
+    (Piece.canon, "8 7 3 2 0 0 0 0 0 0"),
+  )
+
+  song = piece.original()
+  plans = List.filled_by(10, i => plan(song.floor, Tune { ..song.tune, pace: 3 + i }))
+  expect plans.map(it => "{it.show.clunk_count()}").join(" ") == counts
 }
