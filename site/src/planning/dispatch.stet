@@ -7,7 +7,8 @@ import ../rules/tune { Tune }
 import ./distances { Distances, unreachable }
 import ./policy { Policy }
 import ./route { Route }
-import ./steering { Stop, Trip, may_gain_by_haste, steer }
+import ./scouting { can_make }
+import ./steering { Stop, Trip, steer }
 
 // A robot with time to spare sets off this many ticks early, in case of traffic.
 const head_start = 6
@@ -92,11 +93,8 @@ fn Bookings.provide(edit self, tune: Tune, beat: Int, policy: Policy) -> Miss? {
   for edit (hammer, trip) in failed {
     free_at = @robots[trip.robot].free_at
     if trip.start <= free_at { continue }
-    is_worth_trying = may_gain_by_haste(@floor, @distances, @routes, trip)
-
-    // The reason for a miss goes by this start, even if it isn't tried.
     trip.start = free_at
-    if is_worth_trying and @deliver(tune, pitch, due, hammer, trip) { return none }
+    if @deliver(tune, pitch, due, hammer, trip) { return none }
   }
 
   @reason(pitch, failed.map(((_, trip)) => trip))
@@ -111,7 +109,8 @@ fn Bookings.deliver(
   hammer: Int,
   trip: Trip,
 ) -> Bool {
-  route = steer(@floor, @distances, @routes, trip) else return false
+  if not can_make(@floor, @routes, trip) { return false }
+  route = steer(@floor, @distances, @routes, trip) else panic("scouting found a way")
   hung_at = @book(trip.robot, route, pitch, @hammers[hammer].chime)
   @hammers[hammer].hold(pitch, due)
   @cancel_misses(tune, pitch, hung_at)
@@ -140,7 +139,7 @@ fn Bookings.has_robot_for(self, tiles: [Tile]) -> Bool {
 }
 
 fn Bookings.could_make_alone(self, trip: Trip) -> Bool {
-  steer(@floor, @distances, [@routes[trip.robot]], Trip { ..trip, robot: 0 }) is not none
+  can_make(@floor, @routes[trip.robot..=trip.robot], Trip { ..trip, robot: 0 })
 }
 
 // A later booking can clear a jam, so a chime may come in time for a note that was given up.

@@ -34,6 +34,15 @@ pub fn Route.blocks(self, from: Tile, to: Tile, tick: Int) -> Bool {
   next == to or (next == from and @tile_at(tick) == to)
 }
 
+// The first tick, from this one on, at which the robot drives.
+pub fn Route.next_drive(self, from: Int) -> Int? {
+  for tick in from..@end() {
+    if @orders[tick] is :drive(_) { return tick }
+  }
+
+  none
+}
+
 // The tick at which each exchange is over, in order.
 pub fn Route.exchange_ends(self) -> List<Int> {
   var ends = List<Int>()

@@ -1,7 +1,7 @@
 // Steers one robot around the others' routes, by a best-first search over tiles and ticks.
 import ../rules/floor { Floor }
 import ../rules/scene { Order }
-import ../rules/tile { Tile, all_tiles, are_adjacent, neighbors, tile_count }
+import ../rules/tile { Tile, are_adjacent, neighbors, tile_count }
 import ./distances { Distances, unreachable }
 import ./route { Route }
 
@@ -11,6 +11,20 @@ pub data Stop { tile: Tile, opens: Int = 0, closes: Int = unreachable }
 // A robot leaves its present route at the tick `start`, makes its stops, and goes back to its dock.
 // Ending there means that it always has somewhere to be that no other robot is counting on.
 pub data Trip { robot: Int, start: Int, stops: List<Stop> }
+
+// No other robot crosses this one's dock from this tick on.
+pub fn Trip.dock_clear_at(self, routes: [Route]) -> Int {
+  dock = routes[@robot].dock()
+  var clear_at = 0
+  for other, route in routes {
+    if other == @robot { continue }
+    for tick in @start..route.end() {
+      if route.tile_at(tick) == dock { clear_at = max(clear_at, tick + 1) }
+    }
+  }
+
+  clear_at
+}
 
 // A point that the search has reached, by giving `order` at the node numbered `parent`.
 type Node {
@@ -34,24 +48,6 @@ pub fn steer(floor: Floor, distances: Distances, routes: [Route], trip: Trip) ->
   var steered = route.until(trip.start)
   for order in search.orders_to(parked) { steered.push(order) }
   steered
-}
-
-// Whether the trip could be finished if, when its second stop opened, the robot were on any tile
-// that it liked, and had made the first if that was open. If not, it's no use setting off sooner,
-// which a full search takes far longer to find out.
-pub fn may_gain_by_haste(floor: Floor, distances: Distances, routes: [Route], trip: Trip) -> Bool {
-  require trip.stops.size >= 2
-
-  tick = max(trip.start, trip.stops[1].opens)
-  stops_made = if trip.stops[0].opens < tick { 1 } else { 0 }
-  var search = Search.new(routes, trip)
-  for tile in all_tiles {
-    if floor.is_drivable(tile) {
-      search.offer(distances, trip, Node { tile, tick, stops_made })
-    }
-  }
-
-  search.run(floor, distances, routes, trip) is not none
 }
 
 fn orders_at(floor: Floor, trip: Trip, node: Node) -> List<Order> {
@@ -104,7 +100,6 @@ fn Outlook.is_better(self, other: Outlook) -> Bool {
 
 type Search {
   dock: Tile,
-  // No other robot crosses the dock from this tick on.
   dock_clear_at: Int,
   // Nothing else changes from this tick on, so later ticks share a key, and the search ends.
   settled_at: Int,
@@ -115,17 +110,12 @@ type Search {
 }
 
 fn Search.new(routes: [Route], trip: Trip) -> Search {
-  dock = routes[trip.robot].dock()
-  var dock_clear_at = 0, settled_at = trip.stops.map(stop => stop.opens).max() else 0
+  var settled_at = trip.stops.map(stop => stop.opens).max() else 0
   for other, route in routes {
-    if other == trip.robot { continue }
-    settled_at = max(settled_at, route.end())
-    for tick in trip.start..route.end() {
-      if route.tile_at(tick) == dock { dock_clear_at = max(dock_clear_at, tick + 1) }
-    }
+    if other != trip.robot { settled_at = max(settled_at, route.end()) }
   }
 
-  Search { dock, dock_clear_at, settled_at }
+  Search { dock: routes[trip.robot].dock(), dock_clear_at: trip.dock_clear_at(routes), settled_at }
 }
 
 // Returns the node at which the robot has made its stops and parked.

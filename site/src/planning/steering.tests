@@ -85,16 +85,3 @@ test "a robot holds back for one that's coming the other way" {
 test "the search ends when a parked robot blocks the only aisle" {
   expect steer_first([Route(16)], [Stop { tile: 20 }]) is none
 }
-
-test "haste may make up for a long drive, but not for a robot that's parked at the hammer" {
-  floor = floor_of(corridor)
-  trip = Trip {
-    robot: 0,
-    start: 20,
-    stops: [Stop { tile: 0 }, Stop { tile: 20, opens: 22, closes: 23 }],
-  }
-
-  expect steer(floor, Distances(floor), [Route(13), Route(31)], trip) is none
-  expect may_gain_by_haste(floor, Distances(floor), [Route(13), Route(31)], trip)
-  expect not may_gain_by_haste(floor, Distances(floor), [Route(13), Route(19)], trip)
-}
