@@ -5,6 +5,7 @@ import ../rules/scene { Order }
 import ../rules/tile { Tile }
 import ../rules/tune { Tune }
 import ./distances { Distances, unreachable }
+import ./effort { Effort, OutOfSteps }
 import ./policy { Policy }
 import ./route { Route }
 import ./scouting { can_make }
@@ -19,6 +20,7 @@ pub table Miss | excuse: Str {
   occupied     | "No way to clear a hammer"
   too_late     | "Would arrive too late"
   jammed       | "Robots are in the way"
+  crowded      | "Too crowded to work out"
 }
 
 // `misses` has an entry for each beat.
@@ -45,6 +47,7 @@ type Bookings {
   shelved_at: List<Int>,
   // An entry for each beat that's been dealt with.
   misses: List<Miss?> = [],
+  effort: Effort = Effort(),
 }
 
 pub fn propose(floor: Floor, distances: Distances, tune: Tune, policy: Policy) -> Proposal {
@@ -73,6 +76,12 @@ fn Bookings.orders(self) -> List<List<Order>> { @routes.map(route => route.order
 
 // Sees that the beat's chime is at a hammer, or says why it can't be.
 fn Bookings.provide(edit self, tune: Tune, beat: Int, policy: Policy) -> Miss? {
+  @effort.begin_beat()
+  @search_for(tune, beat, policy) catch OutOfSteps(_) { Miss.crowded }
+}
+
+// If this runs out of steps it has booked nothing, and can't tell whether any other reason is true.
+fn Bookings.search_for(edit self, tune: Tune, beat: Int, policy: Policy) -> Miss? {
   pitch = try tune.notes[beat]
   due = tune.tick_of(beat)
   if @hammers.find_where(hammer => hammer.chime == pitch) is some(hammer) {
@@ -109,8 +118,8 @@ fn Bookings.deliver(
   hammer: Int,
   trip: Trip,
 ) -> Bool {
-  if not can_make(@floor, @routes, trip) { return false }
-  route = steer(@floor, @distances, @routes, trip) else panic("scouting found a way")
+  if not can_make(@floor, @routes, trip, edit @effort) { return false }
+  route = steer(@floor, @distances, @routes, trip, edit @effort) else panic("scouting found a way")
   hung_at = @book(trip.robot, route, pitch, @hammers[hammer].chime)
   @hammers[hammer].hold(pitch, due)
   @cancel_misses(tune, pitch, hung_at)
@@ -118,7 +127,7 @@ fn Bookings.deliver(
 }
 
 // Why a chime can't be delivered, given the trips that looked quick enough and still failed.
-fn Bookings.reason(self, pitch: Pitch, failed: [Trip]) -> Miss {
+fn Bookings.reason(edit self, pitch: Pitch, failed: [Trip]) -> Miss {
   shelf = @floor.shelf_of(pitch)
   reached = @hammers.filter(hammer => @has_robot_for([shelf, hammer.tile]))
   if reached.is_empty() { return :walled_off }
@@ -138,8 +147,8 @@ fn Bookings.has_robot_for(self, tiles: [Tile]) -> Bool {
   @routes.any(route => tiles.all(tile => @distances.between(route.dock(), tile) != unreachable))
 }
 
-fn Bookings.could_make_alone(self, trip: Trip) -> Bool {
-  can_make(@floor, @routes[trip.robot..=trip.robot], Trip { ..trip, robot: 0 })
+fn Bookings.could_make_alone(edit self, trip: Trip) -> Bool {
+  can_make(@floor, @routes[trip.robot..=trip.robot], Trip { ..trip, robot: 0 }, edit @effort)
 }
 
 // A later booking can clear a jam, so a chime may come in time for a note that was given up.

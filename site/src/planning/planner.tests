@@ -119,4 +119,5 @@ test "each song has its known clunks at every tempo, from the fastest to the slo
   song = piece.original()
   plans = List.filled_by(10, i => plan(song.floor, Tune { ..song.tune, pace: 3 + i }))
   expect plans.map(it => "{it.show.clunk_count()}").join(" ") == counts
+  expect not plans.any(it => it.misses.has(Miss.crowded))
 }

@@ -2,11 +2,12 @@
 // tile at each tick. This moves to all the tiles at once, and skips the ticks when nothing changes.
 import ../rules/floor { Floor }
 import ../rules/tile { Tile, neighbors }
+import ./effort { Effort }
 import ./route { Route }
 import ./steering { Trip }
 import ./tile_set { TileSet }
 
-pub fn can_make(floor: Floor, routes: [Route], trip: Trip) -> Bool {
+pub fn can_make(floor: Floor, routes: [Route], trip: Trip, edit effort: Effort) -> Bool {
   route = routes[trip.robot]
   aisles = TileSet(floor.tiles_with(:aisle) + floor.tiles_with(:dock))
   dock_clear_at = trip.dock_clear_at(routes)
@@ -16,6 +17,7 @@ pub fn can_make(floor: Floor, routes: [Route], trip: Trip) -> Bool {
   spots[0].add(route.tile_at(tick))
   while not spots.all(tiles => tiles.is_empty()) {
     if tick >= dock_clear_at and spots[trip.stops.size].has(route.dock()) { return true }
+    effort.take_step()
     for made, edit tiles in next {
       tiles.spread(spots[made], aisles)
       keep_to_stops(edit tiles, spots, made, trip, tick)

@@ -3,6 +3,7 @@ import ../rules/samples { floor_of, random_design }
 import ../rules/tile { all_tiles }
 import ./dispatch { propose }
 import ./distances { Distances }
+import ./effort { plenty }
 import ./policy { Policy }
 import ./steering { Stop, steer }
 
@@ -16,9 +17,20 @@ test "a move off one side of the floor doesn't come in at the other" {
 test "haste may make up for a long drive, but not for a robot that's parked at the hammer" {
   floor = floor_of("CDEFGABcdexxx R.....RHxxxxx xxxxx.xxxxxxx" + "x".repeat(52))
   stops: List<Stop> = [Stop { tile: 0 }, Stop { tile: 20, opens: 22, closes: 23 }]
-  expect not can_make(floor, [Route(13), Route(31)], Trip { robot: 0, start: 20, stops })
-  expect can_make(floor, [Route(13), Route(31)], Trip { robot: 0, start: 0, stops })
-  expect not can_make(floor, [Route(13), Route(19)], Trip { robot: 0, start: 0, stops })
+  var effort = Effort(plenty)
+  expect not can_make(
+    floor,
+    [Route(13), Route(31)],
+    Trip { robot: 0, start: 20, stops },
+    edit effort,
+  )
+  expect can_make(floor, [Route(13), Route(31)], Trip { robot: 0, start: 0, stops }, edit effort)
+  expect not can_make(
+    floor,
+    [Route(13), Route(19)],
+    Trip { robot: 0, start: 0, stops },
+    edit effort,
+  )
 }
 
 // The traffic of the design's first four bars.
@@ -39,7 +51,7 @@ test "in any traffic, scouting finds a way just when steering does" (seed: u32) 
   (floor, routes) = (random_design(seed).floor, routes_of(seed))
   distances = Distances(floor)
   fixed = all_tiles.filter(tile => not floor.is_drivable(tile))
-  var rng = random.new(seed)
+  var rng = random.new(seed), effort = Effort(plenty)
   for _ in 0..6 {
     var stops = List.filled_by(1 + rng.below(3), _ => Stop { tile: fixed[rng.below(fixed.size)] })
     start = rng.below(80)
@@ -48,6 +60,7 @@ test "in any traffic, scouting finds a way just when steering does" (seed: u32) 
     stops[timed].opens = start + rng.below(30)
     stops[timed].closes = stops[timed].opens + 1 + rng.below(20)
     trip = Trip { robot: rng.below(routes.size), start, stops }
-    expect can_make(floor, routes, trip) == (steer(floor, distances, routes, trip) is not none)
+    route = steer(floor, distances, routes, trip, edit effort)
+    expect can_make(floor, routes, trip, edit effort) == (route is not none)
   }
 }

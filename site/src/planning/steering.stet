@@ -3,6 +3,7 @@ import ../rules/floor { Floor }
 import ../rules/scene { Order }
 import ../rules/tile { Tile, are_adjacent, neighbors, tile_count }
 import ./distances { Distances, unreachable }
+import ./effort { Effort }
 import ./route { Route }
 
 // An exchange at a shelf or a hammer, which may begin at `opens` and has to be over by `closes`.
@@ -40,11 +41,17 @@ type Node {
 type Outlook { node: Int, stops_made: Int, finish: Int, tiles_in_all: Int, ticks_left: Int }
 
 // Returns the robot's whole new route, or none if the trip can't be made in time.
-pub fn steer(floor: Floor, distances: Distances, routes: [Route], trip: Trip) -> Route? {
+pub fn steer(
+  floor: Floor,
+  distances: Distances,
+  routes: [Route],
+  trip: Trip,
+  edit effort: Effort,
+) -> Route? {
   route = routes[trip.robot]
   var search = Search.new(routes, trip)
   search.offer(distances, trip, Node { tile: route.tile_at(trip.start), tick: trip.start })
-  parked = try search.run(floor, distances, routes, trip)
+  parked = try search.run(floor, distances, routes, trip, edit effort)
   var steered = route.until(trip.start)
   for order in search.orders_to(parked) { steered.push(order) }
   steered
@@ -119,8 +126,16 @@ fn Search.new(routes: [Route], trip: Trip) -> Search {
 }
 
 // Returns the node at which the robot has made its stops and parked.
-fn Search.run(edit self, floor: Floor, distances: Distances, routes: [Route], trip: Trip) -> Int? {
+fn Search.run(
+  edit self,
+  floor: Floor,
+  distances: Distances,
+  routes: [Route],
+  trip: Trip,
+  edit effort: Effort,
+) -> Int? {
   while @next() is some(index) {
+    effort.take_step()
     node = @nodes[index]
     if node.stops_made == trip.stops.size and @can_park(node) { return index }
     for order in orders_at(floor, trip, node) {

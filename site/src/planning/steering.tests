@@ -1,5 +1,6 @@
 import ../rules/pitch { Pitch }
 import ../rules/samples { floor_of, random_design }
+import ./effort { plenty }
 
 // One narrow aisle, on tiles 13 to 19, with a siding on tile 31 and the hammer on tile 20.
 const corridor = """
@@ -14,7 +15,14 @@ const corridor = """
 
 fn steer_first(others: [Route], stops: List<Stop>) -> Route? {
   floor = floor_of(corridor)
-  steer(floor, Distances(floor), [Route(13)] + others, Trip { robot: 0, start: 0, stops })
+  var effort = Effort(plenty)
+  steer(
+    floor,
+    Distances(floor),
+    [Route(13)] + others,
+    Trip { robot: 0, start: 0, stops },
+    edit effort,
+  )
 }
 
 fn driving(tiles: [Tile]) -> Route {
@@ -65,12 +73,13 @@ test "parked robots delay a trip just as much as crates would, to the tick" (see
   for dock in docks[1..] { letters[dock] = 'x' }
   crated = floor_of(letters.utf8_lossy())
   (distances, detours, routes) = (Distances(floor), Distances(crated), docks.map(it => Route(it)))
+  var effort = Effort(plenty)
   for pitch in Pitch.all {
     shelf = floor.shelf_of(pitch)
     needed = quickest(crated, detours, docks[0], shelf, hammer)
     for closes in if needed < unreachable { [needed - 1, needed] } else { [24, 99] } {
       stops: List<Stop> = [Stop { tile: shelf }, Stop { tile: hammer, closes }]
-      route = steer(floor, distances, routes, Trip { robot: 0, start: 0, stops })
+      route = steer(floor, distances, routes, Trip { robot: 0, start: 0, stops }, edit effort)
       expect (route is not none) == (needed <= closes)
     }
   }

@@ -1,0 +1,9 @@
+// More steps than any search needs.
+pub const plenty = 1_000_000_000
+
+test "the longest tune has 14,600 steps in all" {
+  var effort = Effort()
+  for _ in 0..64 { effort.begin_beat() }
+  for _ in 0..14_600 { effort.take_step() }
+  expect effort.take_step() fails OutOfSteps {}
+}
