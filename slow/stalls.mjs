@@ -6,6 +6,10 @@ import { start } from "./chromium.mjs"
 const knownDesigns = [
   "A...x.e.......x.xxR.d.....x.DRR..HxH.xECx..xF........x...x............x.xR.xB.R..GH..x....c-dcdeedeeecB.Bddcde.cBBABGGEDDFECEGGAGA..Bc.EFGCCCCDDEDFcBBceeeee-12",
   "Fe...xx..R.H..cx....R.x.x.x...RRx...x.D......Exxx.R..dx.x.xxR..Bx.G....CA....H...x...xx..x.-FDCCCGGB.BcBAFG..BeeeecABG.CCEBAGGEFFFGFFFDDFDFAFGEDCDCCCCCCCCCD-8",
+  // These came of mutating designs to make their plans as slow as possible.
+  "Fx...xx..R.H.xcx....R.x...x...RRx.x.x.D......Ex.x.R..dx.x.xeR...x.G....CA.B..H...x...xx..x.-FDCCCGGB.BcBAEG..BeeeecAAG.CCEBAGGEFFFGFFFDDFDFAFGEDGDCCCCcCCCCD-10",
+  "...x.x....EBx..Rx...x..Rx.CR.xAH..x....R..Hx....Fx......xd...xGc..xD..R.x.H..R......Hx...xe-.GAAdGG.d.GF.dcEdGA.cCCACDd.FeEDDAAG..AA.EGcdDF.eG..CcCF........-7",
+  "xxR....R.RBe.x.xxx...G..R.xR.F..Hx......xx..A..x..R.........x.x...xxxd...xc.C.E....H.x.xxDx-DcdGGcAcEeDcGBCcBFdF.BDE.AAc.Fc.CCFDBeEc.edAECABedEdGDFCFEECdACd-3",
 ]
 
 // The longest and slowest tune, with every robot and hammer, among enough crates to jam them.
@@ -49,6 +53,8 @@ function install() {
   }
 }
 
+const count = promise => promise.startsWith("no") ? 0 : parseInt(promise)
+
 async function load(tab) {
   await tab.load()
   await tab.run(`(${install})(); player.settle()`)
@@ -71,9 +77,25 @@ async function check(tab, code) {
   }
 
   assert(times.hint.took <= 10_000, `the hint took ${times.hint.took} ms on ${code}`)
-  if (promise) assert.equal(misses.length, parseInt(promise.replace("no", "0")))
+  if (promise) assert.equal(misses.length, count(promise))
   await load(tab)
   assert.deepEqual(await tab.run("player.misses()"), misses)
+}
+
+// A slow machine may stall for longer, but has the same plan, and a hint that's as prompt.
+async function checkSlowly(tab, code) {
+  await load(tab)
+  await tab.run(`player.open("${code}")`)
+  const misses = await tab.run("player.misses()")
+  await tab.slowBy(3)
+  await load(tab)
+  assert.deepEqual(await tab.run("player.misses()"), misses)
+  const { took } = await tab.run("player.pressHint()")
+  const promise = await tab.run("player.promise()")
+  console.log("At a third of the speed, the hint took", took, promise)
+  assert(took <= 10_000)
+  await tab.run("player.pressHint()")
+  assert.equal((await tab.run("player.misses()")).length, count(promise))
 }
 
 const browser = await start(process.env.SITE ?? "site/tmp/site")
@@ -83,6 +105,8 @@ try {
     await check(tab, code)
     await tab.close()
   }
+
+  await checkSlowly(await browser.openTab(), knownDesigns[0])
 } finally {
   await browser.stop()
 }

@@ -1,5 +1,6 @@
 import test_tabs { becomes_true, css, open_tab, role, wait }
 import ./driver { FakeSpeaker, drag, heard, is_at, two_errands }
+import ./rules/samples { crowded_codes }
 import ./sound/speaker { Speaker }
 
 with test_tabs, Speaker = FakeSpeaker {}
@@ -124,4 +125,24 @@ test "each robot takes a bow over the distance that it drives" {
   tab = open_tab(two_errands)
   expect tab.texts(css(".crew span")) == ["6 tiles", "2 tiles", "0 tiles"]
   expect tab.is_visible("The whole show takes 8 tiles of driving.")
+}
+
+test "a note that the planner gave up is marked like any other, also after a reload" {
+  set_time_limit(120s)
+  tab = open_tab("/#{crowded_codes[0]}")
+  misses = tab.texts(css(".misses li"))
+  expect misses.any(miss => miss.ends_with("Too crowded to work out"))
+  expect misses.size == 19 and tab.count(css(".cell.clunk")) == 19
+  tab.reload()
+  expect tab.texts(css(".misses li")) == misses
+}
+
+test "the time for which the show plays isn't taken from a hint" {
+  tab = open_tab("/")
+  tab.set_frame_rate(8)
+  for button in ["Play", "Suggest a move"] { tab.click(button) }
+  wait(12s)
+  tab.click("Pause")
+  wait(1s)
+  expect tab.is_visible("Make the marked move no clunks left")
 }

@@ -7,7 +7,7 @@ import ../rules/tile { Tile }
 import ../rules/tune { Pace, slowest_pace }
 import ./planner { plan }
 
-// This keeps the search for a hint to a few seconds, except on a badly jammed floor.
+// This keeps the search for a hint to a few seconds on most floors.
 const most_moves = 300
 
 pub type Remedy = slow_down(Pace) | add(Equipment) | move(from: Tile, to: Tile)

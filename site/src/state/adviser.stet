@@ -4,6 +4,10 @@ import ../rules/design { Design }
 import ./playback
 import ./workshop
 
+// No more remedies are tried after this long, so that a hint comes within ten seconds. Time for
+// which the show plays doesn't count.
+const patience = 8s
+
 // Advice is shown only for the design that it was worked out for.
 var advised: Design? = none
 var found = List<Advice>()
@@ -49,13 +53,20 @@ fn best_of(remedies: [Remedy]) -> Advice? {
 
   var best: Advice? = none
   var fewest = workshop.plan.show.clunk_count()
+  var time_left = patience
   for remedy in remedies {
-    if fewest == 0 { break }
+    if fewest == 0 or time_left <= 0s { break }
+    var began = Clock.monotonic()
     await sleep(1ms)
 
     // The prover doesn't learn from `await until`, so the loop tests it again.
-    while playback.is_playing { await until not playback.is_playing }
+    while playback.is_playing {
+      await until not playback.is_playing
+      began = Clock.monotonic()
+    }
+
     tried = try_remedy(remedy)
+    time_left -= Clock.monotonic() - began
     if tried.clunks_left < fewest {
       fewest = tried.clunks_left
       best = tried
