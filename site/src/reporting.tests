@@ -1,6 +1,6 @@
 import test_tabs { becomes_true, css, open_tab, role, wait }
 import ./driver { FakeSpeaker, drag, heard, is_at, two_errands }
-import ./rules/samples { crowded_codes }
+import ./rules/samples { crowded_codes, random_design }
 import ./sound/speaker { Speaker }
 
 with test_tabs, Speaker = FakeSpeaker {}
@@ -145,4 +145,12 @@ test "the time for which the show plays isn't taken from a hint" {
   tab.click("Pause")
   wait(1s)
   expect tab.is_visible("Make the marked move no clunks left")
+}
+
+test "another robot or a slower tempo isn't offered where it would add a clunk" {
+  tab = open_tab("/#{random_design(29188).code()}")
+  wait(1s)
+  expect tab.is_visible("1 clunk") and tab.count(css(".remedies button")) == 0
+  tab.click(each("Add a robot", "Slower"))
+  expect tab.is_visible("2 clunks")
 }
