@@ -23,6 +23,9 @@ task open_link {
 
   code = router.fragment()
   if code.is_empty() { return }
+
+  // Otherwise the page's first drawing and the link's plan would be one long stall.
+  await sleep(0ms)
   if Design.from_code(code) is some(shared) {
     await receive(shared)
   } else {
