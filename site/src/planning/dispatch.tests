@@ -122,5 +122,5 @@ test "the limit adds a clunk to at most one generated design in a hundred" {
 
 test "the crowded floors have as many clunks as they would with no limit" {
   (code, clunks) = each((crowded_codes[0], 19), (crowded_codes[1], 43))
-  expect clunks_with(design_of(code), Effort(each(5000, plenty))) == clunks
+  expect clunks_with(design_of(code), each(Effort(), Effort(plenty))) == clunks
 }

@@ -81,7 +81,9 @@ pub fn undo() {
   retrace((edit steps, edit design) => steps.undo(edit design))
 }
 
-pub fn redo() { retrace((edit steps, edit design) => steps.redo(edit design)) }
+pub fn redo() {
+  retrace((edit steps, edit design) => steps.redo(edit design))
+}
 
 fn retrace(take_step: fn(edit versions.History<Design>, edit Design) -> Bool) {
   // Word of another tab's save can be late, or lost.

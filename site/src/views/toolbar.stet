@@ -38,11 +38,7 @@ pub view Toolbar() {
   </button>
   <menus.Menu class="ghost icon" aria-label="More">
     view label() { <Icon name={icons.ellipsis}/> }
-    <menus.MenuItem on.click={discarding.clear_notes()}>
-      "Clear the notes"
-    </menus.MenuItem>
-    <menus.MenuItem on.click={discarding.start_over()}>
-      "Start this piece over"
-    </menus.MenuItem>
+    <menus.MenuItem on.click={discarding.clear_notes()}>"Clear the notes"</menus.MenuItem>
+    <menus.MenuItem on.click={discarding.start_over()}>"Start this piece over"</menus.MenuItem>
   </menus.Menu>
 }
