@@ -83,7 +83,7 @@ test "the settings show what there is, and stop at their limits" {
     while tab.is_enabled(button) { tab.click(button) }
   }
 
-  expect tab.texts(css(".stepper b")) == ["30", "1", "1", "1"]
+  expect tab.texts(css(".stepper")) == ["30 Tempo", "1 Robot", "1 Bar", "1 Hammer"]
 }
 
 test "a change during the show stops it and goes back to the top" {

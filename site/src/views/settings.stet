@@ -18,9 +18,10 @@ pub view Settings() {
       on.less={workshop.change(design => design.tune.pace += 1)}
       on.more={workshop.change(design => design.tune.pace -= 1)}
     />
-    <EquipmentStepper label="Robots" equipment={:robot}/>
+    <EquipmentStepper label="Robots" singular="Robot" equipment={:robot}/>
     <Stepper
       label="Bars"
+      singular="Bar"
       amount={@tune.bar_count()}
       less="Remove the last bar"
       more="Add a bar"
@@ -29,13 +30,14 @@ pub view Settings() {
       on.less={workshop.change(design => design.tune.remove_bar())}
       on.more={workshop.change(design => design.tune.add_bar())}
     />
-    <EquipmentStepper label="Hammers" equipment={:hammer}/>
+    <EquipmentStepper label="Hammers" singular="Hammer" equipment={:hammer}/>
   </div>
 }
 
-view EquipmentStepper(label: Str, equipment: Equipment) {
+view EquipmentStepper(label: Str, singular: Str, equipment: Equipment) {
   <Stepper
     label={label}
+    singular={singular}
     amount={workshop.design.floor.count(equipment.fixture)}
     less="Remove a {equipment.name}"
     more="Add a {equipment.name}"
@@ -48,6 +50,7 @@ view EquipmentStepper(label: Str, equipment: Equipment) {
 
 view Stepper(
   label: Str,
+  singular: Str? = none,
   amount: Int,
   less: Str,
   more: Str,
@@ -60,7 +63,7 @@ view Stepper(
     <button class="ghost icon" aria-label={less} disabled={not has_less} on.click={on.less()}>
       <Icon name={icons.minus}/>
     </button>
-    <div><b>"{amount}"</b> " " <small>{label}</small></div>
+    <div><b>"{amount}"</b> " " <small>{if amount == 1 { singular else label } else { label }}</small></div>
     <button class="ghost icon" aria-label={more} disabled={not has_more} on.click={on.more()}>
       <Icon name={icons.plus}/>
     </button>
