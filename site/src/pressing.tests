@@ -50,8 +50,12 @@ test "each pair of keys steps through the beats, and changes no note" {
   expect score(tab) == notes
 }
 
-test "the help lists both pairs" {
+test "the help lists both pairs, and gives each command one line" {
   tab = open_tab("/")
   tab.click("Help")
   expect [",", ".", "[", "]"].all(key => tab.texts(css(".help kbd")).has(key))
+  labels = tab.texts(css(".help dt"))
+  expect labels.size == 8 and Set.of(labels).size == 8
+  expect labels[2..4] == ["Back a beat", "Forward a beat"]
+  expect tab.texts(css(".help dd"))[2..4] == ["[ or ,", "] or ."]
 }

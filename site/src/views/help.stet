@@ -18,11 +18,29 @@ pub view Help() {
         <div class="wide"><Guide/></div>
         <div>
           <h3>"Keys"</h3>
-          <shortcuts.Sheet commands={keys.commands}/>
+          <KeyList/>
         </div>
       </div>
     </dialog.Dialog>
   }
+}
+
+// A command that has two keys still gets one line.
+view KeyList() {
+  <dl>
+    for id in keys.Shortcut.all {
+      ways = keys.commands.filter(command => command.id == id)
+      <div>
+        <dt>{ways[0].label}</dt>
+        <dd>
+          for i, way in ways key i {
+            if i > 0 { " or " }
+            <shortcuts.KeyCaps keys={way.keys}/>
+          }
+        </dd>
+      </div>
+    }
+  </dl>
 }
 
 view Guide() {
