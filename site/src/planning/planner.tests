@@ -1,5 +1,9 @@
+import codec
+import sha256
 import ../rules/design { Design }
-import ../rules/samples { design_of, floor_after, floor_of, plain_plan, random_design, tune_of }
+import ../rules/samples {
+  crowded_codes, design_of, floor_after, floor_of, plain_plan, random_design, tune_of,
+}
 import ../rules/songbook { Piece }
 
 const lone_robot = plain_plan.replace("R.R", "R..")
@@ -120,4 +124,36 @@ test "each song has its known clunks at every tempo, from the fastest to the slo
   plans = List.filled_by(10, i => plan(song.floor, Tune { ..song.tune, pace: 3 + i }))
   expect plans.map(it => "{it.show.clunk_count()}").join(" ") == counts
   expect not plans.any(it => it.misses.has(Miss.crowded))
+}
+
+// The link, every robot's and chime's place at every tick, and the reason for each miss.
+fn transcript_of(design: Design) -> Text {
+  planned = plan(design.floor, design.tune)
+  var text = design.code()
+  for scene in planned.show.scenes {
+    for tile in scene.robots { text.add(" {tile}") }
+    for place in scene.chimes {
+      text.add(match place {
+        :hung(tile) => " @{tile}"
+        :carried(robot) => " #{robot}"
+      })
+    }
+  }
+
+  for beat, miss in planned.misses {
+    if miss is some(reason) { text.add(" {beat} {reason.excuse}") }
+  }
+
+  text
+}
+
+test "a tune without chords has the link and the show that it had before there were chords" {
+  set_time_limit(120s)
+  designs = [Piece.ode, Piece.twinkle, Piece.quarters, Piece.syne, Piece.canon].map(
+    it => it.original()
+  )[..]
+    + crowded_codes.map(design_of)
+    + List.filled_by(500, seed => random_design(u32(seed)))
+  expect codec.hex(sha256.sha256(designs.map(transcript_of).join("\n")))
+    == "c4f586747aa80b03537fa21ac468b5b704753b4581b6ce7ecb11903ebdf43641"
 }
