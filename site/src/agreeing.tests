@@ -7,6 +7,7 @@ import ./rules/pitch { Pitch }
 import ./rules/samples { design_of, random_design }
 import ./rules/songbook { Piece }
 import ./rules/tile { Tile }
+import ./rules/tune { Note }
 import ./sound/speaker { Speaker }
 
 with test_tabs, Speaker = FakeSpeaker {}
@@ -28,7 +29,7 @@ test "every miss is marked, listed and counted before Play" {
   var lines = List<Text>()
   for beat, cue in cues {
     :clunk(pitch) = cue else continue
-    miss = planned.misses[beat] else panic("a clunk has no reason")
+    miss = planned.misses.get(Note { beat, pitch }) else panic("a clunk has no reason")
     lines.push("{pitch.label} {name_of(beat)} {miss.excuse}")
   }
 

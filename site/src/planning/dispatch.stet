@@ -3,7 +3,7 @@ import ../rules/floor { Floor }
 import ../rules/pitch { Pitch, pitch_count }
 import ../rules/scene { Order }
 import ../rules/tile { Tile }
-import ../rules/tune { Tune }
+import ../rules/tune { Note, Tune }
 import ./distances { Distances, unreachable }
 import ./effort { Effort, OutOfSteps }
 import ./policy { Policy }
@@ -23,8 +23,7 @@ pub table Miss | excuse: Str {
   crowded      | "Too crowded to work out"
 }
 
-// `misses` has an entry for each beat.
-pub data Proposal { orders: List<List<Order>>, misses: List<Miss?> }
+pub data Proposal { orders: List<List<Order>>, misses: Map<Note, Miss> }
 
 // What a hammer holds after all that's been booked, and the tick from which that may be taken off.
 type Hammer { tile: Tile, chime: Pitch? = none, free_at: Int = 0 }
@@ -45,16 +44,17 @@ type Bookings {
   routes: List<Route>,
   // For each pitch, the tick from which its chime is back on its shelf.
   shelved_at: List<Int>,
-  // An entry for each beat that's been dealt with.
-  misses: List<Miss?> = [],
+  misses: Map<Note, Miss> = Map(),
   effort: Effort = Effort(),
+  // This many beats have added their steps to the effort.
+  beats_begun: Int = 0,
 }
 
 pub fn propose(floor: Floor, distances: Distances, tune: Tune, policy: Policy) -> Proposal {
   var bookings = Bookings(floor, distances)
-  for beat in 0..tune.notes.size {
-    miss = bookings.provide(tune, beat, policy)
-    bookings.misses.push(miss)
+  notes = tune.in_order()
+  for at, note in notes {
+    _ = bookings.provide(tune, note, bookings.choices(policy, notes[at + 1..]))
   }
 
   Proposal { orders: bookings.orders(), misses: bookings.misses }
@@ -74,23 +74,33 @@ fn Bookings.new(floor: Floor, distances: Distances) -> Bookings {
 
 fn Bookings.orders(self) -> List<List<Order>> { @routes.map(route => route.orders) }
 
-// Sees that the beat's chime is at a hammer, or says why it can't be.
-fn Bookings.provide(edit self, tune: Tune, beat: Int, policy: Policy) -> Miss? {
-  @effort.begin_beat()
-  @search_for(tune, beat, policy) catch OutOfSteps(_) { Miss.crowded }
+fn Bookings.choices(self, policy: Policy, ahead: [Note]) -> List<Int> {
+  policy.choices(ahead, @hammers.map(hammer => hammer.chime))
+}
+
+// Sees that the note's chime is at a hammer, trying them in the order given, or says why it can't.
+fn Bookings.provide(edit self, tune: Tune, note: Note, choices: [Int]) -> Miss? {
+  for _ in @beats_begun..=note.beat { @effort.begin_beat() }
+  @beats_begun = note.beat + 1
+  @attempt(tune, note, choices)
+}
+
+fn Bookings.attempt(edit self, tune: Tune, note: Note, choices: [Int]) -> Miss? {
+  miss = @search_for(tune, note, choices) catch OutOfSteps(_) { Miss.crowded }
+  if miss is some(reason) { @misses[note] = reason }
+  miss
 }
 
 // If this runs out of steps it has booked nothing, and can't tell whether any other reason is true.
-fn Bookings.search_for(edit self, tune: Tune, beat: Int, policy: Policy) -> Miss? {
-  pitch = try tune.notes[beat]
-  due = tune.tick_of(beat)
+fn Bookings.search_for(edit self, tune: Tune, note: Note, choices: [Int]) -> Miss? {
+  (pitch, due) = (note.pitch, tune.tick_of(note.beat))
   if @hammers.find_where(hammer => hammer.chime == pitch) is some(hammer) {
     @hammers[hammer].hold(pitch, due)
     return none
   }
 
   var failed = List<(Int, Trip)>()
-  for hammer in policy.choices(tune, beat, @hammers.map(it => it.chime)) {
+  for hammer in choices {
     for bid in @bids(pitch, @hammers[hammer], due) {
       if bid.arrival > due { break }
       if @deliver(tune, pitch, due, hammer, bid.trip) { return none }
@@ -153,9 +163,7 @@ fn Bookings.could_make_alone(edit self, trip: Trip) -> Bool {
 
 // A later booking can clear a jam, so a chime may come in time for a note that was given up.
 fn Bookings.cancel_misses(edit self, tune: Tune, pitch: Pitch, hung_at: Int) {
-  for beat in 0..@misses.size {
-    if tune.notes[beat] == pitch and hung_at <= tune.tick_of(beat) { @misses[beat] = none }
-  }
+  @misses.retain((note, _) => note.pitch != pitch or tune.tick_of(note.beat) < hung_at)
 }
 
 // A chime is left to ring for a tick after it's struck.

@@ -7,25 +7,33 @@ import ../rules/tune { Pace }
 import ./effort { plenty }
 import ./plain_search { true_miss }
 
-// Books a tune a beat at a time, and has the plain search try each note that's given up.
+fn Bookings.choices_for(self, tune: Tune, note: Note, policy: Policy) -> List<Int> {
+  @choices(policy, tune.in_order().filter(later => later.beat > note.beat))
+}
+
+fn Bookings.provide_by(edit self, tune: Tune, note: Note, policy: Policy) -> Miss? {
+  @provide(tune, note, @choices_for(tune, note, policy))
+}
+
+// Books a tune a note at a time, and has the plain search try each note that's given up.
 fn checked_misses(design: Design, policy: Policy) -> List<Miss> {
   (floor, tune) = (design.floor, design.tune)
   distances = Distances(floor)
   reported = propose(floor, distances, tune, policy).misses
   var bookings = Bookings(floor, distances)
-  for beat in 0..tune.notes.size {
-    miss = bookings.provide(tune, beat, policy)
+  for note in tune.in_order() {
+    miss = bookings.provide_by(tune, note, policy)
     if miss == :crowded {
       expect bookings.effort == Effort(0)
     } else if miss is not none {
-      expect miss == true_miss(Show(floor, tune, bookings.orders()), beat)
+      expect miss == true_miss(Show(floor, tune, bookings.orders()), note.beat)
     }
 
     // A later booking may mend a miss, but doesn't change its reason.
-    expect reported[beat] == miss or reported[beat] is none
+    expect reported.get(note) == miss or not reported.has(note)
   }
 
-  reported.filter_map(miss => miss)
+  reported.values()
 }
 
 test "on any floor, a note is missed only if no robot can bring it or the steps ran out, and says which" (
@@ -59,11 +67,15 @@ test "a miss is canceled just if its chime is up by its tick" {
   tune = tune_of(each("CD.G G...", "CD.A A..."), Pace(each(4..=12)))
   distances = Distances(floor)
   var bookings = Bookings(floor, distances)
-  for beat in 0..2 { expect bookings.provide(tune, beat, :keep_soonest) is none }
-  bookings.misses = [none, none, none, some(Miss.jammed)]
-  expect bookings.provide(tune, 4, :keep_soonest) is none
+  [first, second, missed, last] = tune.in_order() else panic("there are four notes")
+  for note in [first, second] {
+    expect bookings.provide_by(tune, note, :keep_soonest) is none
+  }
+
+  bookings.misses[missed] = :jammed
+  expect bookings.provide_by(tune, last, :keep_soonest) is none
   rings = Show(floor, tune, bookings.orders()).cues[3] is :ring(_, _)
-  expect (bookings.misses[3] is none) == rings
+  expect bookings.misses.is_empty() == rings
 }
 
 test "a robot that's blocked however soon it sets off is jammed, and not late" {
@@ -81,21 +93,23 @@ test "wherever a search is cut short, the other reasons stay true and the promis
   Design { floor, tune } = random_design(seed)
   distances = Distances(floor)
   var bookings = Bookings(floor, distances), rng = random.new(seed)
-  for beat in 0..min(tune.notes.size, 16) {
+  notes = tune.in_order().filter(note => note.beat < 16)
+  for note in notes {
     bookings.effort = Effort(rng.below(150))
     orders = bookings.orders()
-    miss = bookings.search_for(tune, beat, policy) catch OutOfSteps(_) { Miss.crowded }
-    bookings.misses.push(miss)
+    miss = bookings.attempt(tune, note, bookings.choices_for(tune, note, policy))
     if miss is none { continue }
     expect bookings.orders() == orders
 
     // A wall is found without a search, so it's never put down to crowding.
-    truth = true_miss(Show(floor, tune, orders), beat)
+    truth = true_miss(Show(floor, tune, orders), note.beat)
     expect miss == truth or (miss == :crowded and truth is not some(:walled_off | :occupied))
   }
 
   cues = Show(floor, tune, bookings.orders()).cues
-  for beat, miss in bookings.misses { expect (cues[beat] is :clunk(_)) == (miss is not none) }
+  for note in notes {
+    expect (cues[note.beat] is :clunk(_)) == bookings.misses.has(note)
+  }
 }
 
 // The clunks of the better policy, if the searches have this many steps to begin with.
@@ -103,12 +117,8 @@ fn clunks_with(design: Design, effort: Effort) -> Int {
   distances = Distances(design.floor)
   counts = Policy.all.map(policy => {
     var bookings = Bookings { ..Bookings(design.floor, distances), effort }
-    for beat in 0..design.tune.notes.size {
-      miss = bookings.provide(design.tune, beat, policy)
-      bookings.misses.push(miss)
-    }
-
-    bookings.misses.count(miss => miss is not none)
+    for note in design.tune.in_order() { _ = bookings.provide_by(design.tune, note, policy) }
+    bookings.misses.size
   })
 
   min(counts[0], counts[1])

@@ -1,13 +1,13 @@
 // Turns a floor and a tune into the best show that the planner can find.
 import ../rules/floor { Floor }
 import ../rules/show { Show }
-import ../rules/tune { Tune }
+import ../rules/tune { Note, Tune }
 import ./dispatch { Miss, propose }
 import ./distances { Distances }
 import ./policy { Policy }
 
 // The show decides which notes are clunks. `misses` only adds the planner's reason for each.
-pub data Plan { show: Show, misses: List<Miss?> }
+pub data Plan { show: Show, misses: Map<Note, Miss> }
 
 pub fn plan(floor: Floor, tune: Tune) -> Plan {
   claim result.show.floor == floor and result.show.tune == tune

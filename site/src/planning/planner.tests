@@ -8,6 +8,9 @@ import ../rules/songbook { Piece }
 
 const lone_robot = plain_plan.replace("R.R", "R..")
 
+// The reason for each note in turn, or none for one that rings.
+fn Plan.reasons(self) -> List<Miss?> { @show.tune.in_order().map(note => @misses.get(note)) }
+
 test "a chime that's used again stays on its hammer" {
   show = plan(floor_of(lone_robot), tune_of("CC.C", 3)).show
   expect show.clunk_count() == 0 and show.tiles_driven() == 2
@@ -27,7 +30,7 @@ test "one robot can trade two chimes back and forth without going back to the sh
 test "a gentler tempo, another robot or a nearer shelf each mends a clunk" {
   floor = floor_of(lone_robot)
   tune = tune_of("CDe.", 6)
-  expect plan(floor, tune).misses == [none, none, some(Miss.too_late), none]
+  expect plan(floor, tune).reasons() == [none, none, some(Miss.too_late)]
 
   expect plan(floor_of(plain_plan), tune).show.clunk_count() == 0
   expect plan(floor_of(lone_robot.replace("EFGABcde", "eFGABcdE")), tune).show.clunk_count() == 0
@@ -36,25 +39,25 @@ test "a gentler tempo, another robot or a nearer shelf each mends a clunk" {
 }
 
 test "a shelf behind a crate is walled off" {
-  expect plan(floor_after([:stack(17)]), tune_of("GC..", 6)).misses[..2]
+  expect plan(floor_after([:stack(17)]), tune_of("GC..", 6)).reasons()
     == [some(Miss.walled_off), none]
 }
 
 test "a shelf that cuts the robot off from the hammer isn't taken for a jam" {
   floor = floor_of("DEFGABcdexxxx R.C.Hxxxxxxxx" + "x".repeat(65))
-  expect plan(floor, tune_of("C...", 6)).misses[0] == :walled_off
+  expect plan(floor, tune_of("C...", 6)).reasons()[0] == :walled_off
 }
 
 test "a robot that's parked in the only aisle is a jam" {
   floor = floor_of("CDEFGABcdexxx R.R.Hxxxxxxxx" + "x".repeat(65))
-  expect plan(floor, tune_of("C...", 6)).misses[0] == :jammed
+  expect plan(floor, tune_of("C...", 6)).reasons()[0] == :jammed
 }
 
 // C's shelf is beside the robot and close to the hammer, but the aisle between them is 24 tiles.
 const long_way_round = ".........RC.H .xxxxxxxxxx.x ............x DEFGABcdexxxx" + "x".repeat(39)
 
 test "a long way round a shelf isn't taken for a jam" {
-  expect plan(floor_of(long_way_round), tune_of("C...", 6)).misses[0] == :too_late
+  expect plan(floor_of(long_way_round), tune_of("C...", 6)).reasons()[0] == :too_late
 }
 
 test "a robot with time to spare doesn't wait at home until it's too late" {
@@ -66,13 +69,13 @@ test "a robot with time to spare doesn't wait at home until it's too late" {
 test "a robot tries the other side of a shelf before a note is given up" {
   floor =
     "x.x..F......x..ex..R...x...x........dR.B..x....xxAH...D.x...x..G.x....cR.Rx...x.ERC.....x.."
-  expect plan(floor_of(floor), tune_of("B...", 4)).misses[0] is none
+  expect plan(floor_of(floor), tune_of("B...", 4)).reasons()[0] is none
 }
 
 test "a hammer that was loaded from another room isn't taken for a wall" {
   floor = floor_of("EFGABcdexxxxx xxxxxxxxxxxxx CRHRDxxxxxxxx" + "x".repeat(52))
-  expect plan(floor, tune_of("CDE.", 6)).misses
-    == [none, some(Miss.occupied), some(Miss.walled_off), none]
+  expect plan(floor, tune_of("CDE.", 6)).reasons()
+    == [none, some(Miss.occupied), some(Miss.walled_off)]
   expect plan(floor, tune_of(".D..", 6)).show.clunk_count() == 0
 }
 
@@ -85,7 +88,7 @@ fn expect_promises_kept(design: Design, policy: Policy) {
   (floor, tune) = (design.floor, design.tune)
   proposal = propose(floor, Distances(floor), tune, policy)
   show = Show(floor, tune, proposal.orders)
-  expect show.cues.map(cue => cue is :clunk(_)) == proposal.misses.map(miss => miss is not none)
+  expect proposal.misses.keys() == tune.in_order().filter(note => show.cues[note.beat] is :clunk(_))
   for tick in 0..show.last_tick() {
     orders = proposal.orders.map(list => list.get(tick) else :wait)
     expect show.scenes[tick].after(floor, orders) == show.scenes[tick + 1]
@@ -123,7 +126,7 @@ test "each song has its known clunks at every tempo, from the fastest to the slo
   song = piece.original()
   plans = List.filled_by(10, i => plan(song.floor, Tune { ..song.tune, pace: 3 + i }))
   expect plans.map(it => "{it.show.clunk_count()}").join(" ") == counts
-  expect not plans.any(it => it.misses.has(Miss.crowded))
+  expect not plans.any(it => it.reasons().has(Miss.crowded))
 }
 
 // The link, every robot's and chime's place at every tick, and the reason for each miss.
@@ -140,9 +143,7 @@ fn transcript_of(design: Design) -> Text {
     }
   }
 
-  for beat, miss in planned.misses {
-    if miss is some(reason) { text.add(" {beat} {reason.excuse}") }
-  }
+  for note, miss in planned.misses { text.add(" {note.beat} {miss.excuse}") }
 
   text
 }

@@ -21,6 +21,8 @@ pub type Pace = Int where fastest_pace <= it <= slowest_pace
 pub data Tune { notes: List<Pitch?>, pace: Pace }
   where beats_per_bar <= notes.size <= most_beats and notes.size % beats_per_bar == 0
 
+pub data Note { beat: Int, pitch: Pitch }
+
 // When the claims take a beat to fall: after four seconds of six ticks, and a pace for each earlier
 // beat. It's stated apart from the code, so that a slip can't change both.
 pub spec fn beat_tick(pace: Pace, beat: Int) -> Int { 4 * 6 + beat * pace }
@@ -46,6 +48,15 @@ pub fn Tune.tick_of(self, beat: Int) -> Int {
 pub fn Tune.end(self) -> Int { @tick_of(@notes.size) }
 
 pub fn Tune.note_count(self) -> Int { @notes.count(note => note is not none) }
+
+pub fn Tune.in_order(self) -> List<Note> {
+  var notes = List<Note>()
+  for beat, note in @notes {
+    if note is some(pitch) { notes.push(Note { beat, pitch }) }
+  }
+
+  notes
+}
 
 pub fn Tune.bar_count(self) -> Int { @notes.size / beats_per_bar }
 

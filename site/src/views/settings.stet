@@ -63,7 +63,12 @@ view Stepper(
     <button class="ghost icon" aria-label={less} disabled={not has_less} on.click={on.less()}>
       <Icon name={icons.minus}/>
     </button>
-    <div><b>"{amount}"</b> " " <small>{if amount == 1 { singular else label } else { label }}</small></div>
+    <div>
+      <b>"{amount}"</b> " "
+      <small>
+        {if amount == 1 { singular else label } else { label }}
+      </small>
+    </div>
     <button class="ghost icon" aria-label={more} disabled={not has_more} on.click={on.more()}>
       <Icon name={icons.plus}/>
     </button>
