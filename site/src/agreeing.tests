@@ -27,23 +27,26 @@ test "every miss is marked, listed and counted before Play" {
   expect score(tab) == marks_of(cues)
 
   var lines = List<Text>()
-  for beat, cue in cues {
-    :clunk(pitch) = cue else continue
-    miss = planned.misses.get(Note { beat, pitch }) else panic("a clunk has no reason")
-    lines.push("{pitch.label} {name_of(beat)} {miss.excuse}")
+  for beat, chord in cues {
+    for cue in chord {
+      :clunk(pitch) = cue else continue
+      miss = planned.misses.get(Note { beat, pitch }) else panic("a clunk has no reason")
+      lines.push("{pitch.label} {name_of(beat)} {miss.excuse}")
+    }
   }
 
+  every_cue = cues.flat_map(chord => chord)
   expect tab.texts(css(".misses li")) == lines
-  expect tab.count(css(".ruler svg")) == lines.size
+  expect tab.count(css(".ruler svg")) == cues.count(chord => chord.any(cue => cue is :clunk(_)))
   expect tab.texts(css(".cell.clunk")) == lines.map(line => "{line.cut(' ').0}")
-  rings = cues.count(cue => cue is :ring(_, _))
+  rings = every_cue.count(cue => cue is :ring(_, _))
   if rings + lines.size > 0 {
     expect tab.texts(css(".verdict span")) == ["{rings} of {rings + lines.size} delivered"]
   }
 
-  missed = Pitch.all.filter(pitch => cues.has(:clunk(pitch)))
+  missed = Pitch.all.filter(pitch => every_cue.has(:clunk(pitch)))
   expect tab.texts(css(".tally"))
-    == missed.map(pitch => "{cues.count(cue => cue == :clunk(pitch))}")
+    == missed.map(pitch => "{every_cue.count(cue => cue == :clunk(pitch))}")
   expect missed.all(pitch => is_on(tab, ".tally", design.floor.shelf_of(pitch)))
 }
 
@@ -98,12 +101,12 @@ test "a beat's picture is the show's, with a chime at a hammer just if it rings"
     expect tab.count(css("#floor .robot")) == scene.robots.size
     expect scene.robots.all(tile => is_on(tab, ".robot", tile))
 
-    pitch = design.tune.notes[beat] else continue
+    pitch = design.tune.notes[beat].melody() else continue
     is_at_hammer = design.floor.tiles_with(:hammer).any(tile => {
       is_on(tab, ".hammer", tile) and is_on(tab, ".chime[data-pitch={pitch.name}]", tile)
     })
 
-    expect is_at_hammer == (show.cues[beat] is :ring(_, _))
+    expect is_at_hammer == (show.cues[beat][0] is :ring(_, _))
     expect heard() == before + if is_at_hammer { pitch.label } else { "x" }
   }
 }

@@ -1,5 +1,6 @@
 import test_tabs { css, open_tab }
-import ./driver { FakeSpeaker, chord, design_in, score, write_chord }
+import ./driver { FakeSpeaker, arpeggio, design_in, score, write_arpeggio }
+import ./rules/chord { rest }
 import ./rules/songbook { Piece }
 import ./sound/speaker { Speaker }
 
@@ -7,11 +8,11 @@ with test_tabs, Speaker = FakeSpeaker {}
 
 test "Escape keeps a tune from being started over or cleared" {
   tab = open_tab("/")
-  write_chord(tab)
+  write_arpeggio(tab)
   for button in ["More", each("Start this piece over", "Clear the notes")] { tab.click(button) }
   tab.press("escape")
   tab.reload()
-  expect score(tab) == chord
+  expect score(tab) == arpeggio
 }
 
 test "a song asks only about what the player has put into it" {
@@ -51,7 +52,7 @@ test "whatever would be lost is named first, and goes only on a yes, in one step
   for button in buttons { tab.click(button) }
   before = design_in(tab)
   var cleared = before
-  cleared.tune.notes.fill(none)
+  cleared.tune.notes.fill(rest)
   (item, loss, no, yes, after) = each(
     ("Start this piece over", changed, "Keep my changes", "Start over", original),
     ("Clear the notes", erased, "Keep the notes", "Clear", cleared),

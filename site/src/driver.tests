@@ -22,18 +22,23 @@ pub data FakeSpeaker {}
 
 pub FakeSpeaker is Speaker {
   fn wake(self) {}
-  fn play(self, _sound: Sound, _delay_seconds: F64) {}
+  fn play(self, _sounds: [Sound], _delay_seconds: F64) {}
+}
+
+// Marks or sounds that share a beat go in parentheses.
+fn together(parts: [Text]) -> Text {
+  if parts.size > 1 { "({parts.join("")})" } else { parts.join("") }
 }
 
 // The notes that have been played so far, with an x for each clunk.
 pub fn heard() -> Text {
   var notes = ""
   for call in Speaker.play.calls {
-    match call.args.sound {
-      :chime(pitch) => notes.add(pitch.label)
-      :clunk => notes.add("x")
-      :latch => {}
-    }
+    notes.add(together(call.args.sounds.map(sound => match sound {
+      :chime(pitch) => "{pitch.label}"
+      :clunk => "x"
+      :latch => ""
+    })))
   }
 
   notes
@@ -44,26 +49,22 @@ pub fn score(tab: BrowserTab) -> Text {
   var text = ""
   for number in 1..=tab.count(css(".beat")) {
     beat = ".beat:nth-child({number})"
-    is_marked = tab.count(css("{beat}.missed .clunk")) == 1
+    missed = tab.texts(css("{beat}.missed .clunk"))
     written = tab.texts(css("{beat} [aria-pressed=true]"))
-    text.add(if is_marked { "x" } else { written.first() else "." })
+    marks = written.map(label => if missed.has(label) { "x" } else { copy label })
+    text.add(if marks.is_empty() { "." } else { together(marks) })
   }
 
   text
 }
 
-// What `score` should read for these cues.
-pub fn marks_of(cues: [Cue]) -> Text {
-  var text = ""
-  for cue in cues {
-    text.add(match cue {
-      :rest => "."
-      :ring(pitch, _) => pitch.label
-      :clunk(_) => "x"
-    })
-  }
+fn mark_of(cue: Cue) -> Text {
+  if cue is :ring(pitch, _) { pitch.label } else { "x" }
+}
 
-  text
+// What `score` should read for these beats.
+pub fn marks_of(beats: [List<Cue>]) -> Text {
+  beats.map(cues => if cues.is_empty() { "." } else { together(cues.map(mark_of)) }).join("")
 }
 
 // A real click would move the focus, and so end a gesture.
@@ -88,11 +89,11 @@ pub fn drag(tab: BrowserTab, from: (Int, Int), to: (Int, Int)) {
   tab.pointer_up()
 }
 
-pub fn write_chord(tab: BrowserTab) {
+pub fn write_arpeggio(tab: BrowserTab) {
   for button in ["Your tune", "C in bar 1, beat 1", "E in bar 1, beat 2", "G in bar 1, beat 3"] {
     tab.click(button)
   }
 }
 
-// What `score` reads after `write_chord`.
-pub const chord = "CEG............."
+// What `score` reads after `write_arpeggio`.
+pub const arpeggio = "CEG............."

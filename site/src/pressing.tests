@@ -1,17 +1,17 @@
 import test_tabs { css, open_tab, role, wait }
-import ./driver { FakeSpeaker, chord, score, write_chord }
+import ./driver { FakeSpeaker, arpeggio, score, write_arpeggio }
 import ./sound/speaker { Speaker }
 
 with test_tabs, Speaker = FakeSpeaker {}
 
 test "Space picks a menu's item, and doesn't play behind it" {
   tab = open_tab("/")
-  write_chord(tab)
+  write_arpeggio(tab)
   tab.click("More")
   tab.press_in("Clear the notes", "space")
   wait(500ms)
   expect tab.count(css("dialog")) == 1 and tab.texts(role(:timer)) == ["Ready"]
-  expect score(tab) == chord
+  expect score(tab) == arpeggio
 }
 
 test "wherever the focus is in the menu or a question, Space does just what Enter does" {

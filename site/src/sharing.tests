@@ -1,5 +1,5 @@
 import test_tabs { css, open_tab }
-import ./driver { FakeSpeaker, score }
+import ./driver { FakeSpeaker, design_in, score }
 import ./rules/songbook { Piece }
 import ./sound/speaker { Speaker }
 
@@ -31,4 +31,22 @@ test "a link asks before it replaces someone's own tune" {
 test "a damaged link says so, and changes nothing" {
   tab = open_tab("/#{Piece.canon.original().code().first_bytes(100)}")
   expect tab.is_visible("That link is damaged, so it wasn't opened.") and tab.is_visible("3 clunks")
+}
+
+// G's shelf is walled in.
+const walled_g =
+  "xxGx.......xxx.x.D.E.F...xR..C........R.....H.H.....R..A.....e..Rx...B.c.d...xxx.........xx"
+
+test "a chord is read in any order, and written from low to high" {
+  tab = open_tab("/#{walled_g}-{each("(CEG)", "(GCE)", "%28EGC%29")}...-6")
+  expect score(tab) == "(xEC)..." and tab.texts(css(".lane")) == ["E", "C"]
+  expect tab.texts(css(".misses li")) == ["G bar 1, beat 1 No aisle leads there"]
+  tab.click("Copy a link")
+  expect (tab.copied() else "").ends_with("#{walled_g}-(CEG)...-6")
+}
+
+test "anything else in parentheses makes a link damaged" {
+  tab = open_tab("/#{walled_g}-{each("()", "(C)", "(CC)", "(C.)", "(CDEFG)", "(CEG")}...-6")
+  expect tab.is_visible("That link is damaged, so it wasn't opened.")
+  expect design_in(tab) == Piece.ode.original() and tab.stored(:local, "workshop") is none
 }

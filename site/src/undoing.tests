@@ -1,5 +1,5 @@
 import test_tabs { css, open_tab }
-import ./driver { FakeSpeaker, chord, drag, is_at, score, start_drag, write_chord }
+import ./driver { FakeSpeaker, arpeggio, drag, is_at, score, start_drag, write_arpeggio }
 import ./rules/songbook { Piece }
 import ./sound/speaker { Speaker }
 
@@ -44,11 +44,11 @@ test "Undo can't reach into another piece, or erase another tab's work" {
 
 test "Undo and Redo outlast a look at another piece" {
   tab = open_tab("/")
-  write_chord(tab)
+  write_arpeggio(tab)
   for button in ["More", "Clear the notes", "Clear", "Canon"] { tab.click(button) }
   expect tab.is_disabled("Undo")
   for button in ["Your tune", "Undo"] { tab.click(button) }
-  expect score(tab) == chord
+  expect score(tab) == arpeggio
   for button in ["Canon", "Your tune", "Redo"] { tab.click(button) }
   expect score(tab) == ".".repeat(16)
 }

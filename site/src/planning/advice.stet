@@ -32,7 +32,7 @@ pub fn remedy_groups(design: Design) -> List<List<Remedy>> {
 // A sample of the ways to move one thing that the tune uses to an empty tile.
 pub fn moves_to_try(design: Design) -> List<Remedy> {
   floor = design.floor
-  used = Pitch.all.filter(pitch => design.tune.notes.has(pitch))
+  used = Pitch.all.filter(pitch => design.tune.notes.any(chord => chord.has(pitch)))
   things =
     used.map(pitch => floor.shelf_of(pitch)) + floor.tiles_with(:hammer) + floor.tiles_with(:dock)
   var moves = things.flat_map(from => floor.tiles_with(:aisle).map(to => Remedy.move(from, to)))

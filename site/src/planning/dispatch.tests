@@ -74,7 +74,7 @@ test "a miss is canceled just if its chime is up by its tick" {
 
   bookings.misses[missed] = :jammed
   expect bookings.provide_by(tune, last, :keep_soonest) is none
-  rings = Show(floor, tune, bookings.orders()).cues[3] is :ring(_, _)
+  rings = Show(floor, tune, bookings.orders()).cues[3][0] is :ring(_, _)
   expect bookings.misses.is_empty() == rings
 }
 
@@ -108,7 +108,7 @@ test "wherever a search is cut short, the other reasons stay true and the promis
 
   cues = Show(floor, tune, bookings.orders()).cues
   for note in notes {
-    expect (cues[note.beat] is :clunk(_)) == bookings.misses.has(note)
+    expect cues[note.beat].has(:clunk(note.pitch)) == bookings.misses.has(note)
   }
 }
 

@@ -28,7 +28,7 @@ type Errand {
 
 // `booked` is a rehearsal of the orders for the earlier beats, whose deliveries have to stand.
 pub fn true_miss(booked: Show, beat: Int) -> Miss? {
-  :clunk(pitch) = booked.cues[beat] else return none
+  :clunk(pitch) = booked.cues[beat][0] else return none
   floor = booked.floor
   hooks = floor.tiles_with(:hammer).map(tile => hook_at(booked, beat, tile))
   rooms = floor.tiles_with(:dock)
@@ -88,7 +88,9 @@ fn errands_for(booked: Show, beat: Int, pitch: Pitch, hooks: [Hook]) -> List<Err
 }
 
 fn hook_at(booked: Show, beat: Int, tile: Tile) -> Hook {
-  struck = booked.cues[..beat].find_last_where(cue => cue is :ring(_, hammer) and hammer == tile)
+  struck = booked.cues[..beat].find_last_where(
+    cues => cues.any(cue => cue is :ring(_, hammer) and hammer == tile)
+  )
   held = scene_at(booked, booked.last_tick()).chime_at(:hung(tile))
   Hook {
     tile,

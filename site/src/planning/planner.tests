@@ -88,7 +88,7 @@ fn expect_promises_kept(design: Design, policy: Policy) {
   (floor, tune) = (design.floor, design.tune)
   proposal = propose(floor, Distances(floor), tune, policy)
   show = Show(floor, tune, proposal.orders)
-  expect proposal.misses.keys() == tune.in_order().filter(note => show.cues[note.beat] is :clunk(_))
+  expect proposal.misses.keys() == show.clunks()
   for tick in 0..show.last_tick() {
     orders = proposal.orders.map(list => list.get(tick) else :wait)
     expect show.scenes[tick].after(floor, orders) == show.scenes[tick + 1]

@@ -1,8 +1,12 @@
 import ./pitch { Pitch }
-import ./samples { Edit, floor_after, plain_plan }
+import ./samples { Edit, chord_after, floor_after, plain_plan }
 
-test "a design reads back from its code" (edits: [Edit], notes: [Pitch?; 8], pace: Pace) {
-  design = Design { floor: floor_after(edits), tune: Tune { notes: notes[..], pace } }
+test "a design reads back from its code" (edits: [Edit], clicks: [List<Pitch>; 8], pace: Pace) {
+  design = Design {
+    floor: floor_after(edits),
+    tune: Tune { notes: clicks.map(it => chord_after(it)), pace },
+  }
+
   expect Design.from_code(design.code()) == design
 }
 

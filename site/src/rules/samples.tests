@@ -1,5 +1,6 @@
 // Floors and tunes that several files' tests use.
 import random
+import ./chord { Chord }
 import ./design { Design }
 import ./floor { Equipment, Floor }
 import ./pitch { Pitch }
@@ -25,7 +26,7 @@ pub fn random_design(seed: u32) -> Design {
   var letters = things.pad_start(91, fill: '.').into_bytes()
   rng.shuffle(edit letters)
   beats = 4 * (1 + rng.below(16))
-  notes = List.filled_by(beats, _ => Pitch.all.get(rng.below(12)))
+  notes = List.filled_by(beats, _ => Chord(Pitch.all.get(rng.below(12))))
   Design { floor: floor_of(letters.utf8_lossy()), tune: Tune { notes, pace: 3 + rng.below(10) } }
 }
 
@@ -63,3 +64,10 @@ pub const crowded_codes: List<Text> = [
   "Fe...xx..R.H..cx....R.x.x.x...RRx...x.D......Exxx.R..dx.x.xxR..Bx.G....CA....H...x...xx..x."
     + "-FDCCCGGB.BcBAFG..BeeeecABG.CCEBAGGEFFFGFFFDDFDFAFGEDCDCCCCCCCCCD-8",
 ]
+
+// What these clicks would leave on one beat.
+pub fn chord_after(clicks: [Pitch]) -> Chord {
+  var chord = Chord(none)
+  for pitch in clicks { chord = chord.toggled(pitch) else continue }
+  chord
+}

@@ -1,21 +1,28 @@
 // A whole performance, worked out before any of it is played. The page draws, marks and sounds only
 // what a Show says, so the rules that are claimed here hold whatever the planner proposes.
+import ./chord { Chord }
 import ./floor { Floor }
 import ./laws { has_no_stray_chime, is_fair_step, shares_no_place, shares_no_tile }
 import ./pitch { Pitch }
 import ./scene { Order, Scene }
 import ./tile { Tile }
-import ./tune { Tune, beat_tick }
+import ./tune { Note, Tune, beat_tick }
 
-// What's heard on a beat.
-pub type Cue = rest | ring(pitch: Pitch, hammer: Tile) | clunk(Pitch)
+// What becomes of a note.
+pub type Cue = ring(pitch: Pitch, hammer: Tile) | clunk(Pitch)
 
-// There's a scene for each tick, and a cue for each beat.
+pub fn Cue.pitch(self) -> Pitch {
+  match self {
+    :ring(pitch, _) | :clunk(pitch) => pitch
+  }
+}
+
+// There's a scene for each tick. Each beat has a cue for each of its notes, from high to low.
 pub type Show {
   pub readonly floor: Floor,
   pub readonly tune: Tune,
   pub readonly scenes: List<Scene>,
-  pub readonly cues: List<Cue>,
+  pub readonly cues: List<List<Cue>>,
 }
   claim @scenes.size > beat_tick(@tune.pace, @tune.notes.size) and @cues.size == @tune.notes.size
   // Two robots never share a tile.
@@ -34,13 +41,17 @@ pub type Show {
     @scenes[0].place_of(pitch) is :hung(tile) and @floor.fixtures[tile] == :shelf(pitch)
   }
   // A note rings just when its own chime is at a hammer on that beat, and otherwise it's a clunk.
-  claim every beat, cue in @cues {
-    is_true_cue(@floor, @scenes[beat_tick(@tune.pace, beat)], @tune.notes[beat], cue)
+  claim every beat, cues in @cues {
+    are_true_cues(@floor, @scenes[beat_tick(@tune.pace, beat)], @tune.notes[beat], cues)
   }
 
-spec fn is_true_cue(floor: Floor, scene: Scene, note: Pitch?, cue: Cue) -> Bool {
+spec fn are_true_cues(floor: Floor, scene: Scene, chord: Chord, cues: [Cue]) -> Bool {
+  cues.size == chord.pitches.size
+    and every i, cue in cues { is_true_cue(floor, scene, chord.pitches[i], cue) }
+}
+
+spec fn is_true_cue(floor: Floor, scene: Scene, note: Pitch, cue: Cue) -> Bool {
   match cue {
-    :rest => note is none
     :ring(pitch, hammer) =>
       note == pitch and scene.place_of(pitch) == :hung(hammer) and floor.fixtures[hammer] == :hammer
     :clunk(pitch) => note == pitch
@@ -99,17 +110,18 @@ fn rehearse(floor: Floor, orders: [List<Order>], last_tick: Int) -> List<Scene> 
   scenes
 }
 
-fn cues_for(floor: Floor, tune: Tune, scenes: [Scene]) -> List<Cue> {
+fn cues_for(floor: Floor, tune: Tune, scenes: [Scene]) -> List<List<Cue>> {
   require scenes.size > tune.end()
 
   List.filled_by(
     tune.notes.size,
-    beat => cue_for(floor, scenes[tune.tick_of(beat)], tune.notes[beat]),
+    beat => tune.notes[beat].pitches.map(
+      pitch => cue_for(floor, scenes[tune.tick_of(beat)], pitch)
+    ),
   )
 }
 
-fn cue_for(floor: Floor, scene: Scene, note: Pitch?) -> Cue {
-  pitch = note else return :rest
+fn cue_for(floor: Floor, scene: Scene, pitch: Pitch) -> Cue {
   match scene.place_of(pitch) {
     :hung(tile) if floor.fixtures[tile] == :hammer => :ring(pitch, tile)
     else => :clunk(pitch)
@@ -118,7 +130,12 @@ fn cue_for(floor: Floor, scene: Scene, note: Pitch?) -> Cue {
 
 pub fn Show.last_tick(self) -> Int { @scenes.size - 1 }
 
-pub fn Show.clunk_count(self) -> Int { @cues.count(cue => cue is :clunk(_)) }
+// The notes that don't ring, in order.
+pub fn Show.clunks(self) -> List<Note> {
+  @tune.in_order().filter(note => @cues[note.beat].has(:clunk(note.pitch)))
+}
+
+pub fn Show.clunk_count(self) -> Int { @cues.sum(cues => cues.count(cue => cue is :clunk(_))) }
 
 pub fn Show.tiles_driven(self) -> Int {
   List.filled_by(@floor.count(:dock), robot => @tiles_driven_by(robot)).sum()

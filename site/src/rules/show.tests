@@ -9,12 +9,12 @@ fn show_of(orders: [List<Order>]) -> Show { Show(floor_of(plain_plan), tune_of("
 
 test "a chime that arrives on the beat rings, but only for its own notes" {
   show = show_of([deliver_c(21), []])
-  expect show.cues == [:ring(:c, 27), :clunk(:d), :rest, :ring(:c, 27)]
+  expect show.cues == [[:ring(:c, 27)], [:clunk(:d)], [], [:ring(:c, 27)]]
   expect (show.clunk_count(), show.tiles_driven(), show.last_tick()) == (1, 1, 48)
 }
 
 test "a chime that's one tick late is a clunk" {
-  expect show_of([deliver_c(22), []]).cues == [:clunk(:c), :clunk(:d), :rest, :ring(:c, 27)]
+  expect show_of([deliver_c(22), []]).cues == [[:clunk(:c)], [:clunk(:d)], [], [:ring(:c, 27)]]
 }
 
 test "orders that would cause a crash halt the robots for good" {
@@ -25,4 +25,10 @@ test "orders that would cause a crash halt the robots for good" {
 
 test "the show goes on until the last robot has finished" {
   expect show_of([deliver_c(60), []]).last_tick() == 63
+}
+
+test "each note of a chord rings or clunks by itself" {
+  show = Show(floor_of(plain_plan), tune_of("(CEG)...", 6), [deliver_c(0), []])
+  expect show.cues[0] == [:clunk(:g), :clunk(:e), :ring(:c, 27)] and show.clunk_count() == 2
+  expect show.clunks() == [Note { beat: 0, pitch: :g }, Note { beat: 0, pitch: :e }]
 }

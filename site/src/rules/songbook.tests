@@ -1,4 +1,5 @@
 import ../planning/planner { plan }
+import ./chord { rest }
 import ./tile { Tile }
 
 fn rearranged(piece: Piece, swaps: [(Tile, Tile)]) -> Design {
@@ -31,7 +32,7 @@ test "a slower tempo, more equipment or an easier tune doesn't count" {
     0 => design.tune.pace = 12
     1 => design.floor.add(:robot)
     2 => design.floor.add(:hammer)
-    else => design.tune.notes[0] = none
+    else => design.tune.notes[0] = rest
   }
 
   expect plan(design.floor, design.tune).show.clunk_count() == 0

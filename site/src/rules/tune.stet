@@ -1,4 +1,5 @@
-// A melody, and the clock that it shares with the robots.
+// The notes to play, and the clock that they share with the robots.
+import ./chord { Chord, rest }
 import ./pitch { Pitch }
 
 // Time is counted in ticks. A robot drives one tile or hands over one chime in a tick, whatever the
@@ -17,8 +18,8 @@ pub const slowest_pace = 12
 // The number of ticks in a beat.
 pub type Pace = Int where fastest_pace <= it <= slowest_pace
 
-// Each beat has a note, or none for a rest.
-pub data Tune { notes: List<Pitch?>, pace: Pace }
+// `notes` has a chord for each beat.
+pub data Tune { notes: List<Chord>, pace: Pace }
   where beats_per_bar <= notes.size <= most_beats and notes.size % beats_per_bar == 0
 
 pub data Note { beat: Int, pitch: Pitch }
@@ -47,12 +48,13 @@ pub fn Tune.tick_of(self, beat: Int) -> Int {
 // The tick at which the last beat is over.
 pub fn Tune.end(self) -> Int { @tick_of(@notes.size) }
 
-pub fn Tune.note_count(self) -> Int { @notes.count(note => note is not none) }
+pub fn Tune.note_count(self) -> Int { @notes.sum(chord => chord.pitches.size) }
 
+// Within a beat, they go from high to low.
 pub fn Tune.in_order(self) -> List<Note> {
   var notes = List<Note>()
-  for beat, note in @notes {
-    if note is some(pitch) { notes.push(Note { beat, pitch }) }
+  for beat, chord in @notes {
+    for pitch in chord.pitches { notes.push(Note { beat, pitch }) }
   }
 
   notes
@@ -61,21 +63,28 @@ pub fn Tune.in_order(self) -> List<Note> {
 pub fn Tune.bar_count(self) -> Int { @notes.size / beats_per_bar }
 
 pub fn Tune.add_bar(edit self) {
-  if @notes.size < most_beats { @notes.grow_by(beats_per_bar, none) }
+  if @notes.size < most_beats { @notes.grow_by(beats_per_bar, rest) }
 }
 
 pub fn Tune.remove_bar(edit self) {
   if @notes.size > beats_per_bar { @notes.truncate(@notes.size - beats_per_bar) }
 }
 
-// Reads whole bars such as "EDC. EDC.", where a dot is a rest and spaces are ignored.
+// Reads whole bars such as "EDC. ED(CE).", where a dot is a rest and spaces between beats are
+// ignored.
 pub fn Tune.parse(text: Str, pace: Pace) -> Tune? {
-  var notes = List<Pitch?>()
-  for letter in text.bytes {
+  var notes = List<Chord>(), unread = text.bytes
+  while unread.first() is some(letter) {
+    unread = unread[1..]
     match letter {
       ' ' => continue
-      '.' => notes.push(none)
-      else => notes.push(try Pitch.from_letter(letter))
+      '.' => notes.push(rest)
+      '(' => {
+        (inside, after) = unread.cut(')')
+        notes.push(try Chord.parse(inside))
+        unread = try after
+      }
+      else => notes.push(Chord(try Pitch.from_letter(letter)))
     }
   }
 
@@ -83,4 +92,4 @@ pub fn Tune.parse(text: Str, pace: Pace) -> Tune? {
   if is_whole { Tune { notes, pace } } else { none }
 }
 
-pub fn Tune.letters(self) -> Text { @notes.map(note => "{Char(note?.letter else '.')}").join("") }
+pub fn Tune.letters(self) -> Text { @notes.map(chord => chord.letters()).join("") }

@@ -1,4 +1,10 @@
-expect Tune.parse("Ce. G", 6)?.notes == [some(Pitch.c), some(Pitch.high_e), none, some(Pitch.g)]
+import ./samples { chord_after }
+
+expect Tune.parse("Ce. (CG)", 6)?.notes
+  == [Chord(Pitch.c), Chord(Pitch.high_e), rest, chord_after([:g, :c])]
+
+expect Tune.parse(each("(CE...", "...(CE", "CE)...", "((CE))...", "(CE)..", "(C E)..."), 6) is none
+expect Tune.parse("(CEG).(DF)E", 6)?.note_count() == 6
 expect Tune.parse(each("", "CDE", "CDEFG", "CDEX", "C".repeat(68)), 6) is none
 
 expect beats_per_minute(3) == 120 and beats_per_minute(6) == 60 and beats_per_minute(11) == 33
@@ -17,7 +23,7 @@ test "a tune has from one to sixteen bars" {
   expect tune.letters() == "CDEF"
 }
 
-test "a tune reads back from its letters" (notes: [Pitch?; 8], pace: Pace) {
-  tune = Tune { notes: notes[..], pace }
+test "a tune reads back from its letters" (clicks: [List<Pitch>; 8], pace: Pace) {
+  tune = Tune { notes: clicks.map(it => chord_after(it)), pace }
   expect Tune.parse(tune.letters(), pace) == tune
 }

@@ -6,7 +6,9 @@ import ./synthesis
 pub port Speaker {
   // A browser allows sound only once this has been called from a click or a key press.
   wake()
-  play(sound: Sound, delay_seconds: F64)
+
+  // The sounds all start at the same instant.
+  play(sounds: [Sound], delay_seconds: F64)
 }
 
 pub data WebAudio {}
@@ -18,7 +20,7 @@ var buffers = Map<Sound, AudioBuffer>()
 
 pub WebAudio is Speaker {
   fn wake(self) { open_room() }
-  fn play(self, sound: Sound, delay_seconds: F64) { start(sound, delay_seconds) }
+  fn play(self, sounds: [Sound], delay_seconds: F64) { start(sounds, delay_seconds) }
 }
 
 action open_room() {
@@ -50,12 +52,19 @@ fn build_room() -> Room {
   Room { context, input }
 }
 
-fn start(sound: Sound, delay_seconds: F64) {
+fn start(sounds: [Sound], delay_seconds: F64) {
   opened = @room else return
   when = opened.context.current_time + delay_seconds
-  source = AudioBufferSourceNode(opened.context, buffer: buffer_for(sound))
-  source.connect(opened.input)
-  source.start(when)
+
+  // Working out a sound's samples takes time, so none starts until they're all ready.
+  var sources = List<AudioBufferSourceNode>()
+  for sound in sounds {
+    source = AudioBufferSourceNode(opened.context, buffer: buffer_for(sound))
+    source.connect(opened.input)
+    sources.push(source)
+  }
+
+  for source in sources { source.start(when) }
 }
 
 fn buffer_for(sound: Sound) -> AudioBuffer {

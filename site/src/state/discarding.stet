@@ -1,5 +1,6 @@
 // The two ways to throw work away. Each asks first, if any of it is the player's own.
 import widgets/dialog
+import ../rules/chord { rest }
 import ../rules/design { Design }
 import ./workshop
 
@@ -18,7 +19,7 @@ pub action clear_notes() {
     if not is_agreed { return }
   }
 
-  workshop.change(design => design.tune.notes.fill(none))
+  workshop.change(design => design.tune.notes.fill(rest))
 }
 
 pub action start_over() {

@@ -1,7 +1,7 @@
 // Where the performance has got to.
 import ../rules/session { Session }
 import ../rules/tune { beat_tick, lead_in, ticks_per_second }
-import ../sound/sounds { Sound, has_latch_at, note_at }
+import ../sound/sounds { Sound, has_latch_at, notes_at }
 import ../sound/speaker { Speaker }
 import ./workshop
 
@@ -76,18 +76,18 @@ fn advance(ticks: F64) {
 
 fn sound_note(tick: Int, delay_seconds: F64) {
   // The speaker gets just what the show has for this tick, unless the page is muted.
-  spec due = note_at((old workshop.plan).show, tick)
-  claim before Speaker.play(sound, _) { due == sound }
-  claim Speaker.play.calls.size == if due is none or old @is_muted { 0 } else { 1 }
+  spec due = notes_at((old workshop.plan).show, tick)
+  claim before Speaker.play(sounds, _) { due == sounds }
+  claim Speaker.play.calls.size == if due.is_empty() or old @is_muted { 0 } else { 1 }
 
-  sound = note_at(workshop.plan.show, tick) else return
-  if not @is_muted { Speaker.play(sound, delay_seconds) }
+  sounds = notes_at(workshop.plan.show, tick)
+  if not sounds.is_empty() and not @is_muted { Speaker.play(sounds, delay_seconds) }
 }
 
 fn sound_latch(tick: Int, delay_seconds: F64) {
-  claim before Speaker.play(sound, _) { sound == :latch and not old @is_muted }
+  claim before Speaker.play(sounds, _) { sounds == [Sound.latch] and not old @is_muted }
 
   if has_latch_at(workshop.plan.show, tick) and not @is_muted {
-    Speaker.play(:latch, delay_seconds)
+    Speaker.play([:latch], delay_seconds)
   }
 }

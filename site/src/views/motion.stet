@@ -45,13 +45,13 @@ fn point_of(show: Show, place: Place, time: F64) -> Point {
 }
 
 // A note that's about to be heard, if its age is negative, or that has just been.
-pub data Strike { key beat: Int, cue: Cue, age: F64 }
+pub data Strike { beat: Int, cue: Cue, age: F64 }
 
 pub fn strikes_near(show: Show, time: F64) -> List<Strike> {
   var strikes = List<Strike>()
-  for beat, cue in show.cues {
+  for beat, cues in show.cues {
     age = time - F64(show.tune.tick_of(beat))
-    if cue != :rest and -windup <= age < fade { strikes.push(Strike { beat, cue, age }) }
+    if -windup <= age < fade { strikes.append(cues.map(cue => Strike { beat, cue, age })) }
   }
 
   strikes

@@ -11,7 +11,7 @@ pub view Performers() {
   live strikes = motion.strikes_near(@show, playback.time)
   live heard = @strikes.filter(strike => strike.age >= 0.0)
 
-  for strike in @heard {
+  for strike in @heard key (strike.beat, strike.cue.pitch()) {
     if strike.cue is :ring(pitch, hammer) {
       <Ripple pitch={pitch} at={center_of(hammer)} share={strike.age / motion.fade}/>
     }
@@ -32,7 +32,7 @@ pub view Performers() {
   for tile in @show.floor.tiles_with(:hammer) {
     <sprites.Mallet at={center_of(tile)} angle={motion.mallet_angle(@strikes, tile)}/>
   }
-  for strike in @heard {
+  for strike in @heard key (strike.beat, strike.cue.pitch()) {
     if strike.cue is :clunk(pitch) {
       <Thud
         at={motion.chime_at(@show, pitch, playback.time - strike.age)}

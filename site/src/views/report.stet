@@ -1,5 +1,5 @@
 // Says how the plan went, why each delivery was missed, and what would help.
-import ../rules/tune { Note, beat_name }
+import ../rules/tune { beat_name }
 import ../state/playback
 import ../state/workshop
 import ./curtain_call { CurtainCall }
@@ -37,14 +37,14 @@ fn verdict() -> Text {
 
 view Misses() {
   <ul class="misses" aria-label="Missed deliveries">
-    for beat, cue in workshop.plan.show.cues key beat {
-      :clunk(pitch) = cue else continue
-      miss = workshop.plan.misses.get(Note { beat, pitch })
+    for note in workshop.plan.show.clunks() key note {
       <li>
-        <button class="plain" on.click={playback.go_to(beat)}>
-          <b style.color={pitch.color}>{pitch.label}</b> " "
-          <span>{beat_name(beat)}</span> " "
-          <span class="muted">{miss?.excuse else "Halted for safety"}</span>
+        <button class="plain" on.click={playback.go_to(note.beat)}>
+          <b style.color={note.pitch.color}>{note.pitch.label}</b> " "
+          <span>{beat_name(note.beat)}</span> " "
+          <span class="muted">
+            {workshop.plan.misses.get(note)?.excuse else "Halted for safety"}
+          </span>
         </button>
       </li>
     }

@@ -1,5 +1,6 @@
 // The grid in which the tune is written, and on which each missed delivery is marked.
 import icons { Icon }
+import ../rules/chord { Chord }
 import ../rules/pitch { Pitch, pitch_count }
 import ../rules/show { Cue }
 import ../rules/tune { beat_name, beats_per_bar }
@@ -34,8 +35,8 @@ pub view Score() {
       <RowLabels/>
       <div>
         <div class="beats" role="group" aria-label="Notes" on.keydown={press(event)}>
-          for beat, cue in workshop.plan.show.cues key beat {
-            <Beat beat={beat} cue={cue} is_now={beat == playback.beat}/>
+          for beat, cues in workshop.plan.show.cues key beat {
+            <Beat beat={beat} cues={cues} is_now={beat == playback.beat}/>
           }
         </div>
         <Lanes/>
@@ -53,15 +54,11 @@ view RowLabels() {
   </div>
 }
 
-view Beat(beat: Int, cue: Cue, is_now: Bool) {
+view Beat(beat: Int, cues: [Cue], is_now: Bool) {
   live starts_bar = beat % beats_per_bar == 0
+  live has_miss = cues.any(cue => cue is :clunk(_))
 
-  <div
-    class="beat"
-    class.starts-bar={@starts_bar}
-    class.missed={cue is :clunk(_)}
-    class.now={is_now}
-  >
+  <div class="beat" class.starts-bar={@starts_bar} class.missed={@has_miss} class.now={is_now}>
     <button
       id="ruler-{beat}"
       class="plain ruler"
@@ -70,7 +67,7 @@ view Beat(beat: Int, cue: Cue, is_now: Bool) {
       on.focus={@last_visited.0 = beat}
       on.click={playback.go_to(beat)}
     >
-      if cue is :clunk(_) {
+      if @has_miss {
         <Icon name={icons.triangle_alert}/>
       } else if @starts_bar {
         "{beat / beats_per_bar + 1}"
@@ -78,13 +75,13 @@ view Beat(beat: Int, cue: Cue, is_now: Bool) {
         "·"
       }
     </button>
-    for pitch in Pitch.all.reversed() { <Cell beat={beat} pitch={pitch} cue={cue}/> }
+    for pitch in Pitch.all.reversed() { <Cell beat={beat} pitch={pitch} cues={cues}/> }
   </div>
 }
 
-view Cell(beat: Int, pitch: Pitch, cue: Cue) {
-  live is_missed = cue == :clunk(pitch)
-  live is_written = @is_missed or (cue is :ring(rung, _) and rung == pitch)
+view Cell(beat: Int, pitch: Pitch, cues: [Cue]) {
+  live is_missed = cues.has(:clunk(pitch))
+  live is_written = cues.any(cue => cue.pitch() == pitch)
 
   <button
     id="cell-{beat}-{pitch.name}"
@@ -102,7 +99,7 @@ view Cell(beat: Int, pitch: Pitch, cue: Cue) {
 }
 
 fn write(beat: Int, note: Pitch?) {
-  workshop.change(design => design.tune.notes[beat] = note)
+  workshop.change(design => design.tune.notes[beat] = Chord(note))
   playback.audition(beat)
 }
 

@@ -61,7 +61,7 @@ view Fixtures() {
 // Each shelf shows how many notes its chime misses.
 view Tallies() {
   for pitch in Pitch.all {
-    missed = workshop.plan.show.cues.count(cue => cue == :clunk(pitch))
+    missed = workshop.plan.show.cues.count(cues => cues.has(:clunk(pitch)))
     if missed == 0 { continue }
     <g class="tally" transform={center_of(workshop.design.floor.shelf_of(pitch)).transform()}>
       <circle cx="24" cy="-24" r="11"/>
