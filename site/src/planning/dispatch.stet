@@ -5,7 +5,7 @@ import ../rules/scene { Order }
 import ../rules/tile { Tile }
 import ../rules/tune { Note, Tune }
 import ./distances { Distances, unreachable }
-import ./effort { Effort, OutOfSteps }
+import ./effort { Effort, OutOfSteps, melody_steps }
 import ./policy { Policy }
 import ./route { Route }
 import ./scouting { can_make }
@@ -23,7 +23,14 @@ pub table Miss | excuse: Str {
   crowded      | "Too crowded to work out"
 }
 
-pub data Proposal { orders: List<List<Order>>, misses: Map<Note, Miss> }
+// How the search for a note went at the time, though a later booking may mend a miss.
+pub data Attempt { miss: Miss?, steps: Int }
+
+pub data Proposal {
+  orders: List<List<Order>>,
+  misses: Map<Note, Miss>,
+  attempts: Map<Note, Attempt> = Map(),
+}
 
 // What a hammer holds after all that's been booked, and the tick from which that may be taken off.
 type Hammer { tile: Tile, chime: Pitch? = none, free_at: Int = 0 }
@@ -45,19 +52,21 @@ type Bookings {
   // For each pitch, the tick from which its chime is back on its shelf.
   shelved_at: List<Int>,
   misses: Map<Note, Miss> = Map(),
-  effort: Effort = Effort(),
-  // This many beats have added their steps to the effort.
-  beats_begun: Int = 0,
+  // What's left for the note that's being booked.
+  effort: Effort = Effort(0),
 }
 
 pub fn propose(floor: Floor, distances: Distances, tune: Tune, policy: Policy) -> Proposal {
-  var bookings = Bookings(floor, distances)
   notes = tune.in_order()
+  var bookings = Bookings(floor, distances), attempts = Map<Note, Attempt>(), spent = 0
   for at, note in notes {
-    _ = bookings.provide(tune, note, bookings.choices(policy, notes[at + 1..]))
+    choices = bookings.choices(policy, notes[at + 1..])
+    attempt = bookings.provide(tune, note, choices, melody_steps(note.beat) - spent)
+    spent += attempt.steps
+    attempts[note] = attempt
   }
 
-  Proposal { orders: bookings.orders(), misses: bookings.misses }
+  Proposal { orders: bookings.orders(), misses: bookings.misses, attempts }
 }
 
 fn Bookings.new(floor: Floor, distances: Distances) -> Bookings {
@@ -79,16 +88,11 @@ fn Bookings.choices(self, policy: Policy, ahead: [Note]) -> List<Int> {
 }
 
 // Sees that the note's chime is at a hammer, trying them in the order given, or says why it can't.
-fn Bookings.provide(edit self, tune: Tune, note: Note, choices: [Int]) -> Miss? {
-  for _ in @beats_begun..=note.beat { @effort.begin_beat() }
-  @beats_begun = note.beat + 1
-  @attempt(tune, note, choices)
-}
-
-fn Bookings.attempt(edit self, tune: Tune, note: Note, choices: [Int]) -> Miss? {
+fn Bookings.provide(edit self, tune: Tune, note: Note, choices: [Int], steps: Int) -> Attempt {
+  @effort = Effort(steps)
   miss = @search_for(tune, note, choices) catch OutOfSteps(_) { Miss.crowded }
   if miss is some(reason) { @misses[note] = reason }
-  miss
+  Attempt { miss, steps: steps - @effort.steps_left }
 }
 
 // If this runs out of steps it has booked nothing, and can't tell whether any other reason is true.

@@ -7,12 +7,15 @@ import ../rules/tune { Pace }
 import ./effort { plenty }
 import ./plain_search { true_miss }
 
-fn Bookings.choices_for(self, tune: Tune, note: Note, policy: Policy) -> List<Int> {
-  @choices(policy, tune.in_order().filter(later => later.beat > note.beat))
-}
-
-fn Bookings.provide_by(edit self, tune: Tune, note: Note, policy: Policy) -> Miss? {
-  @provide(tune, note, @choices_for(tune, note, policy))
+fn Bookings.provide_by(
+  edit self,
+  tune: Tune,
+  note: Note,
+  policy: Policy,
+  steps: Int = plenty,
+) -> Attempt {
+  ahead = tune.in_order().filter(later => later.beat > note.beat)
+  @provide(tune, note, @choices(policy, ahead), steps)
 }
 
 // Books a tune a note at a time, and has the plain search try each note that's given up.
@@ -20,11 +23,13 @@ fn checked_misses(design: Design, policy: Policy) -> List<Miss> {
   (floor, tune) = (design.floor, design.tune)
   distances = Distances(floor)
   reported = propose(floor, distances, tune, policy).misses
-  var bookings = Bookings(floor, distances)
+  var bookings = Bookings(floor, distances), spent = 0
   for note in tune.in_order() {
-    miss = bookings.provide_by(tune, note, policy)
+    Attempt { miss, steps } =
+      bookings.provide_by(tune, note, policy, steps: melody_steps(note.beat) - spent)
+    spent += steps
     if miss == :crowded {
-      expect bookings.effort == Effort(0)
+      expect spent == melody_steps(note.beat)
     } else if miss is not none {
       expect miss == true_miss(Show(floor, tune, bookings.orders()), note.beat)
     }
@@ -69,11 +74,11 @@ test "a miss is canceled just if its chime is up by its tick" {
   var bookings = Bookings(floor, distances)
   [first, second, missed, last] = tune.in_order() else panic("there are four notes")
   for note in [first, second] {
-    expect bookings.provide_by(tune, note, :keep_soonest) is none
+    expect bookings.provide_by(tune, note, :keep_soonest).miss is none
   }
 
   bookings.misses[missed] = :jammed
-  expect bookings.provide_by(tune, last, :keep_soonest) is none
+  expect bookings.provide_by(tune, last, :keep_soonest).miss is none
   rings = Show(floor, tune, bookings.orders()).cues[3][0] is :ring(_, _)
   expect bookings.misses.is_empty() == rings
 }
@@ -95,9 +100,8 @@ test "wherever a search is cut short, the other reasons stay true and the promis
   var bookings = Bookings(floor, distances), rng = random.new(seed)
   notes = tune.in_order().filter(note => note.beat < 16)
   for note in notes {
-    bookings.effort = Effort(rng.below(150))
     orders = bookings.orders()
-    miss = bookings.attempt(tune, note, bookings.choices_for(tune, note, policy))
+    miss = bookings.provide_by(tune, note, policy, steps: rng.below(150)).miss
     if miss is none { continue }
     expect bookings.orders() == orders
 
@@ -112,12 +116,14 @@ test "wherever a search is cut short, the other reasons stay true and the promis
   }
 }
 
-// The clunks of the better policy, if the searches have this many steps to begin with.
-fn clunks_with(design: Design, effort: Effort) -> Int {
-  distances = Distances(design.floor)
+// The clunks of the better policy, with the limit on steps or without it.
+fn clunks_with(design: Design, has_limit: Bool) -> Int {
+  Design { floor, tune } = design
+  distances = Distances(floor)
   counts = Policy.all.map(policy => {
-    var bookings = Bookings { ..Bookings(design.floor, distances), effort }
-    for note in design.tune.in_order() { _ = bookings.provide_by(design.tune, note, policy) }
+    if has_limit { return propose(floor, distances, tune, policy).misses.size }
+    var bookings = Bookings(floor, distances)
+    for note in tune.in_order() { _ = bookings.provide_by(tune, note, policy) }
     bookings.misses.size
   })
 
@@ -127,10 +133,10 @@ fn clunks_with(design: Design, effort: Effort) -> Int {
 test "the limit adds a clunk to at most one generated design in a hundred" {
   set_time_limit(120s)
   designs = List.filled_by(1000, seed => random_design(u32(seed)))
-  expect designs.count(it => clunks_with(it, Effort()) > clunks_with(it, Effort(plenty))) <= 10
+  expect designs.count(it => clunks_with(it, true) > clunks_with(it, false)) <= 10
 }
 
 test "the crowded floors have as many clunks as they would with no limit" {
   (code, clunks) = each((crowded_codes[0], 19), (crowded_codes[1], 43))
-  expect clunks_with(design_of(code), each(Effort(), Effort(plenty))) == clunks
+  expect clunks_with(design_of(code), each(true, false)) == clunks
 }

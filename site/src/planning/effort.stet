@@ -6,13 +6,14 @@ const first_steps = 5000
 // These come a beat at a time, so that one hard note can't use up the steps of those after it.
 const steps_per_beat = 150
 
+// The most that a melody's searches may take, up to the end of this beat.
+pub fn melody_steps(beat: Int) -> Int { first_steps + (beat + 1) * steps_per_beat }
+
 pub data OutOfSteps {}
 
-pub type Effort { steps_left: Int }
+pub type Effort { pub readonly steps_left: Int }
 
-pub fn Effort.new(steps: Int = first_steps) -> Effort { Effort { steps_left: steps } }
-
-pub fn Effort.begin_beat(edit self) { @steps_left += steps_per_beat }
+pub fn Effort.new(steps: Int) -> Effort { Effort { steps_left: steps } }
 
 pub fn Effort.take_step(edit self) {
   if @steps_left == 0 { fail OutOfSteps {} }
