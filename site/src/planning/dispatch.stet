@@ -17,6 +17,8 @@ const head_start = 6
 // Why a chime wasn't delivered.
 pub table Miss | excuse: Str {
   walled_off   | "No aisle leads there"
+  taken        | "Every hammer is taken"
+  gave_way     | "Gave way to the melody"
   occupied     | "No way to clear a hammer"
   too_late     | "Would arrive too late"
   jammed       | "Robots are in the way"
@@ -43,7 +45,7 @@ type Robot { free_at: Int = 0, leftover: Leftover? = none }
 // One way to deliver a chime, and when it would be in place if there were no traffic.
 type Bid { trip: Trip, arrival: Int, tiles: Int }
 
-type Bookings {
+pub type Bookings {
   floor: read Floor,
   distances: read Distances,
   hammers: List<Hammer>,
@@ -51,7 +53,7 @@ type Bookings {
   routes: List<Route>,
   // For each pitch, the tick from which its chime is back on its shelf.
   shelved_at: List<Int>,
-  misses: Map<Note, Miss> = Map(),
+  pub misses: Map<Note, Miss> = Map(),
   // What's left for the note that's being booked.
   effort: Effort = Effort(0),
 }
@@ -69,7 +71,7 @@ pub fn propose(floor: Floor, distances: Distances, tune: Tune, policy: Policy) -
   Proposal { orders: bookings.orders(), misses: bookings.misses, attempts }
 }
 
-fn Bookings.new(floor: Floor, distances: Distances) -> Bookings {
+pub fn Bookings.new(floor: Floor, distances: Distances) -> Bookings {
   docks = floor.tiles_with(:dock)
   Bookings {
     floor,
@@ -81,14 +83,16 @@ fn Bookings.new(floor: Floor, distances: Distances) -> Bookings {
   }
 }
 
-fn Bookings.orders(self) -> List<List<Order>> { @routes.map(route => route.orders) }
+pub fn Bookings.orders(self) -> List<List<Order>> { @routes.map(route => route.orders) }
 
-fn Bookings.choices(self, policy: Policy, ahead: [Note]) -> List<Int> {
+pub fn Bookings.is_up(self, pitch: Pitch) -> Bool { @hammers.any(hammer => hammer.chime == pitch) }
+
+pub fn Bookings.choices(self, policy: Policy, ahead: [Note]) -> List<Int> {
   policy.choices(ahead, @hammers.map(hammer => hammer.chime))
 }
 
 // Sees that the note's chime is at a hammer, trying them in the order given, or says why it can't.
-fn Bookings.provide(edit self, tune: Tune, note: Note, choices: [Int], steps: Int) -> Attempt {
+pub fn Bookings.provide(edit self, tune: Tune, note: Note, choices: [Int], steps: Int) -> Attempt {
   @effort = Effort(steps)
   miss = @search_for(tune, note, choices) catch OutOfSteps(_) { Miss.crowded }
   if miss is some(reason) { @misses[note] = reason }
@@ -120,7 +124,7 @@ fn Bookings.search_for(edit self, tune: Tune, note: Note, choices: [Int]) -> Mis
     if @deliver(tune, pitch, due, hammer, trip) { return none }
   }
 
-  @reason(pitch, failed.map(((_, trip)) => trip))
+  @reason(tune, note, failed.map(((_, trip)) => trip))
 }
 
 // Books the trip, or returns false if there's no way to make it in time.
@@ -141,20 +145,32 @@ fn Bookings.deliver(
 }
 
 // Why a chime can't be delivered, given the trips that looked quick enough and still failed.
-fn Bookings.reason(edit self, pitch: Pitch, failed: [Trip]) -> Miss {
-  shelf = @floor.shelf_of(pitch)
-  reached = @hammers.filter(hammer => @has_robot_for([shelf, hammer.tile]))
+fn Bookings.reason(edit self, tune: Tune, note: Note, failed: [Trip]) -> Miss {
+  shelf = @floor.shelf_of(note.pitch)
+  reached = @hammers_for(note.pitch)
   if reached.is_empty() { return :walled_off }
 
-  // A hammer that's set in a wall may hold a chime whose shelf is in the other room.
+  // A hammer may be ringing a higher note of this chord. One that's set in a wall may hold a chime
+  // whose shelf is in the other room.
   can_clear = reached.any(hammer => {
-    @has_robot_for([shelf, hammer.tile, @floor.shelf_of(hammer.chime else pitch)])
+    hammer.free_at <= tune.tick_of(note.beat)
+      and @has_robot_for([shelf, hammer.tile, @floor.shelf_of(hammer.chime else note.pitch)])
   })
 
-  if not can_clear { return :occupied }
+  if not can_clear {
+    melody = tune.notes[note.beat].melody()
+    return if reached.any(hammer => hammer.chime == melody) { :gave_way } else { :occupied }
+  }
 
   // A bid leaves out the way round a shelf, so a trip can fail with nobody in its way.
   if failed.any(trip => @could_make_alone(trip)) { :jammed } else { :too_late }
+}
+
+pub fn Bookings.is_walled_off(self, pitch: Pitch) -> Bool { @hammers_for(pitch).is_empty() }
+
+// The hammers to which some robot could bring the chime.
+fn Bookings.hammers_for(self, pitch: Pitch) -> List<Hammer> {
+  @hammers.filter(hammer => @has_robot_for([@floor.shelf_of(pitch), hammer.tile]))
 }
 
 fn Bookings.has_robot_for(self, tiles: [Tile]) -> Bool {

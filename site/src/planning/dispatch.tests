@@ -1,6 +1,8 @@
 import random
 import ../rules/design { Design }
-import ../rules/samples { crowded_codes, design_of, floor_after, random_design, tune_of }
+import ../rules/samples {
+  crowded_codes, design_of, floor_after, random_chords, random_design, tune_of,
+}
 import ../rules/show { Show }
 import ../rules/songbook { Piece }
 import ../rules/tune { Pace }
@@ -14,7 +16,8 @@ fn Bookings.provide_by(
   policy: Policy,
   steps: Int = plenty,
 ) -> Attempt {
-  ahead = tune.in_order().filter(later => later.beat > note.beat)
+  notes = tune.in_order()
+  ahead = notes[(notes.find(note) else panic("it's in the tune")) + 1..]
   @provide(tune, note, @choices(policy, ahead), steps)
 }
 
@@ -31,7 +34,7 @@ fn checked_misses(design: Design, policy: Policy) -> List<Miss> {
     if miss == :crowded {
       expect spent == melody_steps(note.beat)
     } else if miss is not none {
-      expect miss == true_miss(Show(floor, tune, bookings.orders()), note.beat)
+      expect miss == true_miss(Show(floor, tune, bookings.orders()), note)
     }
 
     // A later booking may mend a miss, but doesn't change its reason.
@@ -49,12 +52,19 @@ test "on any floor, a note is missed only if no robot can bring it or the steps 
   _ = checked_misses(random_design(seed), policy)
 }
 
+test "so is a note of a chord" (seed: u32, policy: Policy) {
+  set_time_limit(120s)
+  var design = random_chords(seed)
+  design.tune.notes.truncate(24)
+  _ = checked_misses(design, policy)
+}
+
 test "the songs' clunks have true reasons" (piece: Piece, policy: Policy) {
   misses = checked_misses(piece.original(), policy)
   expect misses.is_empty() == (piece == :own) and not misses.has(:crowded)
 }
 
-test "the generated floors and a crowded one have every kind of miss" {
+test "the generated floors and a crowded one have every kind of miss that a melody can" {
   set_time_limit(120s)
   var seen = Set<Miss>()
   for seed in 0..100 {
@@ -62,7 +72,7 @@ test "the generated floors and a crowded one have every kind of miss" {
   }
 
   for miss in checked_misses(design_of(crowded_codes[0]), :keep_soonest) { seen.add(miss) }
-  expect seen == Set.of(Miss.all)
+  expect seen == Set.of(Miss.all.filter(miss => miss is not :taken | :gave_way))
 }
 
 test "a miss is canceled just if its chime is up by its tick" {
@@ -106,7 +116,7 @@ test "wherever a search is cut short, the other reasons stay true and the promis
     expect bookings.orders() == orders
 
     // A wall is found without a search, so it's never put down to crowding.
-    truth = true_miss(Show(floor, tune, orders), note.beat)
+    truth = true_miss(Show(floor, tune, orders), note)
     expect miss == truth or (miss == :crowded and truth is not some(:walled_off | :occupied))
   }
 

@@ -9,6 +9,9 @@ const steps_per_beat = 150
 // The most that a melody's searches may take, up to the end of this beat.
 pub fn melody_steps(beat: Int) -> Int { first_steps + (beat + 1) * steps_per_beat }
 
+// A tune with chords is then planned once more, in at most this many steps.
+pub const harmony_steps = 60_000
+
 pub data OutOfSteps {}
 
 pub type Effort { pub readonly steps_left: Int }

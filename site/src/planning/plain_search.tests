@@ -6,6 +6,7 @@ import ../rules/scene { Scene }
 import ../rules/show { Show }
 import ../rules/stays { stays_in }
 import ../rules/tile { Tile, neighbors }
+import ../rules/tune { Note }
 import ./dispatch { Miss }
 
 // How far a robot has got with a delivery. It has to shelve any chime that it takes off the hammer.
@@ -26,21 +27,37 @@ type Errand {
   due: Int,
 }
 
-// `booked` is a rehearsal of the orders for the earlier beats, whose deliveries have to stand.
-pub fn true_miss(booked: Show, beat: Int) -> Miss? {
-  :clunk(pitch) = booked.cues[beat][0] else return none
+// `booked` is a rehearsal of the orders for the earlier notes, whose deliveries have to stand. This
+// doesn't tell a note whose hammers are all taken from one that gave way.
+pub fn true_miss(booked: Show, note: Note) -> Miss? {
+  Note { beat, pitch } = note
+  if booked.rings(beat, pitch) { return none }
   floor = booked.floor
-  hooks = floor.tiles_with(:hammer).map(tile => hook_at(booked, beat, tile))
-  rooms = floor.tiles_with(:dock)
-    .map(dock => within_reach(floor, dock))
-    .filter(room => room.has(floor.shelf_of(pitch)))
-  if not rooms.any(room => hooks.any(hook => room.has(hook.tile))) { return :walled_off }
-  if not rooms.any(room => hooks.any(hook => can_reload(floor, room, hook))) { return :occupied }
+  if is_walled_off(floor, pitch) { return :walled_off }
+
+  rooms = rooms_with(floor, pitch)
+  hooks = floor.tiles_with(:hammer)
+    .map(tile => hook_at(booked, note, tile))
+    .filter(hook => hook.opens <= booked.tune.tick_of(beat))
+  if not rooms.any(room => hooks.any(hook => can_reload(floor, room, hook))) {
+    is_outranked = booked.cues[beat][0] is :ring(_, tile) and rooms.any(room => room.has(tile))
+    return if is_outranked { :gave_way } else { :occupied }
+  }
 
   errands = errands_for(booked, beat, pitch, hooks)
   timely = errands.filter(errand => can_run(booked, errand, has_traffic: false))
   if timely.is_empty() { return :too_late }
   if timely.any(errand => can_run(booked, errand, has_traffic: true)) { none } else { :jammed }
+}
+
+pub fn is_walled_off(floor: Floor, pitch: Pitch) -> Bool {
+  not rooms_with(floor, pitch).any(room => floor.tiles_with(:hammer).any(tile => room.has(tile)))
+}
+
+fn rooms_with(floor: Floor, pitch: Pitch) -> List<Set<Tile>> {
+  floor.tiles_with(:dock)
+    .map(dock => within_reach(floor, dock))
+    .filter(room => room.has(floor.shelf_of(pitch)))
 }
 
 // The tiles that a robot could drive on or reach over to.
@@ -87,10 +104,11 @@ fn errands_for(booked: Show, beat: Int, pitch: Pitch, hooks: [Hook]) -> List<Err
   })
 }
 
-fn hook_at(booked: Show, beat: Int, tile: Tile) -> Hook {
-  struck = booked.cues[..beat].find_last_where(
-    cues => cues.any(cue => cue is :ring(_, hammer) and hammer == tile)
-  )
+fn hook_at(booked: Show, note: Note, tile: Tile) -> Hook {
+  earlier = booked.cues[..note.beat]
+    + [booked.cues[note.beat].filter(cue => Int(cue.pitch()) > Int(note.pitch))]
+  struck =
+    earlier.find_last_where(cues => cues.any(cue => cue is :ring(_, hammer) and hammer == tile))
   held = scene_at(booked, booked.last_tick()).chime_at(:hung(tile))
   Hook {
     tile,

@@ -2,31 +2,72 @@
 import ../rules/floor { Floor }
 import ../rules/show { Show }
 import ../rules/tune { Note, Tune }
-import ./dispatch { Miss, propose }
+import ./dispatch { Miss, Proposal, propose }
 import ./distances { Distances }
+import ./effort { harmony_steps }
+import ./harmony { forgo_harmony, harmonize }
 import ./policy { Policy }
 
 // The show decides which notes are clunks. `misses` only adds the planner's reason for each.
 pub data Plan { show: Show, misses: Map<Note, Miss> }
 
+// One policy's plan for a melody.
+type Draft { policy: Policy, proposal: Proposal, show: Show }
+
 pub fn plan(floor: Floor, tune: Tune) -> Plan {
   claim result.show.floor == floor and result.show.tune == tune
+
+  (distances, melody) = (Distances(floor), tune.melody())
+  alone = best_draft(floor, distances, melody)
+  if tune == melody {
+    return Plan { show: alone.show, misses: alone.proposal.misses }
+  }
+
+  if harmonize(floor, distances, tune, alone.policy, alone.proposal, harmony_steps)
+      is some(proposal) {
+    full = plan_of(floor, tune, proposal)
+    if full.show.rings_all_of(alone.show) { return full }
+  }
+
+  plan_of(floor, tune, forgo_harmony(floor, distances, tune, alone.proposal))
+}
+
+fn best_draft(floor: Floor, distances: Distances, melody: Tune) -> Draft {
+  claim result.show.floor == floor and result.show.tune == melody
 
   // No policy would have fewer clunks, going by what's heard and not by what it promised, or as few
   // with less driving.
   claim every policy in Policy.all {
-    (best, other) = (result.show, plan_by(floor, Distances(floor), tune, policy).show)
+    (best, other) = (result.show, draft_by(floor, distances, melody, policy).show)
     best.clunk_count() < other.clunk_count()
       or (best.clunk_count() == other.clunk_count() and best.tiles_driven() <= other.tiles_driven())
   }
 
-  distances = Distances(floor)
-  plans = Policy.all.map(policy => plan_by(floor, distances, tune, policy))
-  plans.min_by(it => (it.show.clunk_count(), it.show.tiles_driven()))
+  drafts = Policy.all.map(policy => draft_by(floor, distances, melody, policy))
+  drafts.min_by(it => (it.show.clunk_count(), it.show.tiles_driven()))
     else panic("there are policies")
 }
 
-fn plan_by(floor: Floor, distances: Distances, tune: Tune, policy: Policy) -> Plan {
-  proposal = propose(floor, distances, tune, policy)
-  Plan { show: Show(floor, tune, proposal.orders), misses: proposal.misses }
+fn draft_by(floor: Floor, distances: Distances, melody: Tune, policy: Policy) -> Draft {
+  proposal = propose(floor, distances, melody, policy)
+  Draft { policy, show: Show(floor, melody, proposal.orders), proposal }
+}
+
+// Harmony that was left out rings anyway if its chime happens to be up. So only the show can tell
+// which notes need a reason, and whether higher ones have all the hammers.
+fn plan_of(floor: Floor, tune: Tune, proposal: Proposal) -> Plan {
+  show = Show(floor, tune, proposal.orders)
+  var misses = Map<Note, Miss>()
+  for note in show.clunks() {
+    miss = proposal.misses.get(note) else continue
+    higher =
+      show.cues[note.beat].count(cue => cue is :ring(pitch, _) and Int(pitch) > Int(note.pitch))
+    misses[note] = if miss != :walled_off and higher == floor.count(:hammer) {
+      :taken
+    } else {
+      miss
+    }
+  }
+
+  Plan { show, misses }
 }

@@ -2,7 +2,8 @@ import codec
 import sha256
 import ../rules/design { Design }
 import ../rules/samples {
-  crowded_codes, design_of, floor_after, floor_of, plain_plan, random_design, tune_of,
+  crowded_codes, design_of, floor_after, floor_of, plain_plan, random_chords, random_design,
+  tune_of,
 }
 import ../rules/songbook { Piece }
 
@@ -157,4 +158,58 @@ test "a tune without chords has the link and the show that it had before there w
     + List.filled_by(500, seed => random_design(u32(seed)))
   expect codec.hex(sha256.sha256(designs.map(transcript_of).join("\n")))
     == "c4f586747aa80b03537fa21ac468b5b704753b4581b6ce7ecb11903ebdf43641"
+}
+
+fn plan_for(code: Str) -> Plan {
+  design = design_of(code)
+  plan(design.floor, design.tune)
+}
+
+fn floor_for(piece: Piece) -> Text { piece.original().floor.letters() }
+
+test "three hammers ring four triads" {
+  floor = floor_for(:own).replace(".H.H..", "H.H.H.")
+  show = plan_for("{floor}-(CEG).(CFA).(DGB).(EGc).-6").show
+  expect show.floor.count(:hammer) == 3 and show.tune.note_count() == 12 and show.clunk_count() == 0
+}
+
+test "Ode to Joy keeps its melody, and most of its harmony rings too" {
+  planned = plan_for("{floor_for(:ode)}-(CE)E(DF)(EG)(EG)(DF)(CE)DCCD(CE)(CE)DD.-6")
+  clunks = planned.show.clunks()
+  expect clunks.size == 2 and not clunks.any(note => planned.show.tune.is_melody(note))
+  expect planned.reasons().has(Miss.gave_way)
+}
+
+test "a chord's higher notes get the hammers" {
+  expect plan_for("{floor_for(:own)}-(CEGc)...-6").reasons()
+    == [none, none, some(Miss.taken), some(Miss.taken)]
+}
+
+test "a hammer that no robot can reach isn't said to be taken" {
+  walled = "CDEFGABcdexxx R...........x .H..........x" + "x".repeat(51) + "H"
+  expect plan(floor_of(walled), tune_of("(CE)...", 6)).reasons() == [none, some(Miss.gave_way)]
+}
+
+test "a drone stays on its hammer under a moving melody" {
+  show = plan_for("{floor_for(:own)}-(CE)(CF)(CG)(CA)(CG)(CF)(CE)(CD)-9").show
+  expect show.clunk_count() == 0
+  expect Set.of(show.scenes[24..=87].map(scene => scene.place_of(:c))).size == 1
+}
+
+test "on any floor, harmony costs the melody nothing, and hammers are taken just when it's said" (
+  seed: u32,
+) {
+  set_time_limit(120s)
+  Design { floor, tune } = random_chords(seed)
+  planned = plan(floor, tune)
+  lost = plan(floor, random_design(seed).tune).show.clunks()
+  expect planned.misses.keys() == planned.show.clunks()
+  for note, miss in planned.misses {
+    cues = planned.show.cues[note.beat]
+    higher = cues[..cues.find(:clunk(note.pitch)) else panic("it's a clunk")]
+    expect not higher.is_empty() or lost.has(note)
+    are_all_taken = floor.tiles_with(:hammer)
+      .all(tile => higher.any(cue => cue is :ring(_, hammer) and hammer == tile))
+    expect miss == :walled_off or (miss == :taken) == are_all_taken
+  }
 }

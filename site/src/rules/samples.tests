@@ -30,6 +30,20 @@ pub fn random_design(seed: u32) -> Design {
   Design { floor: floor_of(letters.utf8_lossy()), tune: Tune { notes, pace: 3 + rng.below(10) } }
 }
 
+// The same design with harmony under anything from a few of its notes to nearly all.
+pub fn random_chords(seed: u32) -> Design {
+  var design = random_design(seed), rng = random.new(~seed)
+  tenths = 1 + rng.below(10)
+  for edit chord in design.tune.notes {
+    top = Int(chord.melody() else continue)
+    for _ in 0..3 {
+      if top > 0 and rng.below(10) < tenths { chord = chord.toggled(Pitch.all[rng.below(top)]) else continue }
+    }
+  }
+
+  design
+}
+
 pub const plain_plan = """
   CDEFGABcde...
   R.R..........

@@ -135,6 +135,23 @@ pub fn Show.clunks(self) -> List<Note> {
   @tune.in_order().filter(note => @cues[note.beat].has(:clunk(note.pitch)))
 }
 
+pub fn Show.rings(self, beat: Int, pitch: Pitch) -> Bool {
+  @cues.get(beat) is some(cues) and cues.any(cue => cue is :ring(rung, _) and rung == pitch)
+}
+
+// Whether every note that rings in the other show also rings in this one.
+pub fn Show.rings_all_of(self, other: Show) -> Bool {
+  claim result == every beat in 0..other.cues.size {
+    every pitch: Pitch { not other.rings(beat, pitch) or @rings(beat, pitch) }
+  }
+
+  for beat in 0..other.cues.size {
+    if Pitch.all.any(pitch => other.rings(beat, pitch) and not @rings(beat, pitch)) { return false }
+  }
+
+  true
+}
+
 pub fn Show.clunk_count(self) -> Int { @cues.sum(cues => cues.count(cue => cue is :clunk(_))) }
 
 pub fn Show.tiles_driven(self) -> Int {

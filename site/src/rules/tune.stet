@@ -60,6 +60,13 @@ pub fn Tune.in_order(self) -> List<Note> {
   notes
 }
 
+// This tune with all its harmony erased.
+pub fn Tune.melody(self) -> Tune {
+  Tune { notes: @notes.map(chord => Chord(chord.melody())), pace: @pace }
+}
+
+pub fn Tune.is_melody(self, note: Note) -> Bool { @notes[note.beat].melody() == note.pitch }
+
 pub fn Tune.bar_count(self) -> Int { @notes.size / beats_per_bar }
 
 pub fn Tune.add_bar(edit self) {

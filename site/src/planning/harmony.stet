@@ -1,0 +1,179 @@
+// Books a tune with chords, without losing any note that rings when its melody is booked alone.
+//
+// It goes through the notes in order, and takes two kinds of liberty with the melody's plan. It
+// books harmony, and it chooses a melody note's hammer with the harmony in mind. When that loses a
+// melody note, it goes back to the liberty that's to blame, and carries on without it. With no
+// liberties at all, it would repeat the melody's own plan.
+import ../rules/floor { Floor }
+import ../rules/tune { Note, Tune }
+import ./dispatch { Attempt, Bookings, Miss, Proposal }
+import ./distances { Distances }
+import ./effort { OutOfSteps }
+import ./policy { Policy }
+
+// A note's search may take this many steps more than it did in the melody's own plan.
+const steps_per_search = 2500
+
+// Each note also counts as this many steps, for the work that isn't searching.
+const steps_per_note = 10
+
+// The bookings just before a liberty was taken with the note numbered `at`.
+type Liberty { at: Int, before: Bookings }
+
+type Arranger {
+  tune: Tune,
+  notes: List<Note>,
+  melody: List<Note>,
+  // How the melody was planned alone, and what came of it.
+  policy: Policy,
+  alone: Proposal,
+  most_steps: Int,
+  spent: Int = 0,
+  // The number of notes that it has got as far as.
+  reached: Int = 0,
+}
+
+// `alone` is the policy's proposal for the melody. This returns none if the steps run out.
+pub fn harmonize(
+  floor: Floor,
+  distances: Distances,
+  tune: Tune,
+  policy: Policy,
+  alone: Proposal,
+  most_steps: Int,
+) -> Proposal? {
+  (notes, melody) = (tune.in_order(), tune.melody().in_order())
+  var arranger = Arranger { tune, notes, melody, policy, alone, most_steps }
+  bookings = arranger.arrange(Bookings(floor, distances)) catch OutOfSteps(_) { return none }
+  Proposal { orders: bookings.orders(), misses: bookings.misses }
+}
+
+// The melody's own orders, with all the harmony given up.
+pub fn forgo_harmony(floor: Floor, distances: Distances, tune: Tune, alone: Proposal) -> Proposal {
+  claim result.orders == alone.orders
+
+  bookings = Bookings(floor, distances)
+  var misses = alone.misses
+  for note in tune.in_order() {
+    if tune.is_melody(note) { continue }
+    misses[note] = if bookings.is_walled_off(note.pitch) { :walled_off } else { :crowded }
+  }
+
+  Proposal { orders: alone.orders, misses }
+}
+
+fn Arranger.arrange(edit self, take bookings: Bookings) -> Bookings {
+  var liberties = List<Liberty>(), at = 0
+  while at < @notes.size {
+    @reached = max(@reached, at + 1)
+    if @book_freely(edit bookings, at) is some(liberty) { liberties.push(liberty) }
+    if @has_lost_melody(bookings, at) {
+      blamed = @blame(liberties, at)
+      at = liberties[blamed].at
+      bookings = liberties[blamed].before
+      liberties.truncate(blamed)
+      @book_plainly(edit bookings, at)
+      if not @tune.is_melody(@notes[at]) { bookings.misses[@notes[at]] = :gave_way }
+    }
+
+    at += 1
+  }
+
+  bookings
+}
+
+// Books a note as best suits the whole tune, and returns the liberty that it took, if any.
+fn Arranger.book_freely(edit self, edit bookings: Bookings, at: Int) -> Liberty? {
+  note = @notes[at]
+  choices = bookings.choices(@policy, @notes[at + 1..])
+  is_melody = @tune.is_melody(note)
+  if is_melody
+      and (@spare_steps() == 0
+        or bookings.is_up(note.pitch)
+        or choices == @plain_choices(bookings, note)) {
+    @book_plainly(edit bookings, at)
+    return none
+  }
+
+  liberty = Liberty { at, before: bookings }
+  steps = if is_melody { @steps_for_melody(note) } else { min(steps_per_search, @spare_steps()) }
+  miss = @provide(edit bookings, note, choices, steps)
+  if is_melody or miss is none { liberty } else { none }
+}
+
+// Books a melody note as the melody's own plan would, and passes over harmony.
+fn Arranger.book_plainly(edit self, edit bookings: Bookings, at: Int) {
+  note = @notes[at]
+  if @tune.is_melody(note) {
+    _ = @provide(edit bookings, note, @plain_choices(bookings, note), @steps_for_melody(note))
+  }
+}
+
+fn Arranger.plain_choices(self, bookings: Bookings, note: Note) -> List<Int> {
+  next = @melody.partition_point(other => other.beat <= note.beat)
+  bookings.choices(@policy, @melody[next..])
+}
+
+fn Arranger.provide(
+  edit self,
+  edit bookings: Bookings,
+  note: Note,
+  choices: [Int],
+  steps: Int,
+) -> Miss? {
+  attempt = bookings.provide(@tune, note, choices, min(steps, @most_steps - @spent))
+  @spent += attempt.steps + steps_per_note
+  if @spent >= @most_steps { fail OutOfSteps {} }
+  attempt.miss
+}
+
+// A note that was too crowded isn't searched for again, since finding it would upset what follows.
+fn Arranger.steps_for_melody(self, note: Note) -> Int {
+  attempt = @attempt_at(note)
+  if attempt.miss == :crowded { 0 } else { attempt.steps + steps_per_search }
+}
+
+// Harmony may use a third of the steps from the start, and another third comes a note at a time, so
+// that a hard passage can't starve those after it. The last third is kept for saving the melody.
+fn Arranger.spare_steps(self) -> Int {
+  third = @most_steps / 3
+  max(third + third * @reached / @notes.size - @spent, 0)
+}
+
+fn Arranger.attempt_at(self, note: Note) -> read Attempt {
+  @alone.attempts.get(note) else panic("every melody note was attempted")
+}
+
+// Whether a note that rings in the melody's own plan is lost, now that the one numbered `at` is
+// booked. If that plan also missed it at first, a later booking has until the end to mend it.
+fn Arranger.has_lost_melody(self, bookings: Bookings, at: Int) -> Bool {
+  if at == @notes.size - 1 {
+    return @melody.any(note => bookings.misses.has(note) and not @alone.misses.has(note))
+  }
+
+  note = @notes[at]
+  @tune.is_melody(note) and bookings.misses.has(note) and @attempt_at(note).miss is none
+}
+
+// Finds a liberty such that the melody can get past the note numbered `at` from just before it, but
+// not from just after. It's nearly always a recent one, so the search starts there.
+fn Arranger.blame(edit self, liberties: [Liberty], at: Int) -> Int {
+  var safe = 0, unsafe = liberties.size, stride = 1
+  while unsafe - safe > 1 {
+    middle = max(unsafe - stride, (safe + unsafe) / 2)
+    if @can_save_melody(liberties[middle], at) { safe = middle } else { unsafe = middle }
+    stride = min(2 * stride, liberties.size)
+  }
+
+  safe
+}
+
+fn Arranger.can_save_melody(edit self, from: Liberty, last: Int) -> Bool {
+  var bookings = from.before
+  for at in from.at..=last {
+    @book_plainly(edit bookings, at)
+    if @has_lost_melody(bookings, at) { return false }
+  }
+
+  true
+}

@@ -1,0 +1,61 @@
+import ../rules/design { Design }
+import ../rules/samples { design_of, random_chords }
+import ../rules/show { Show }
+import ./dispatch { propose }
+import ./effort { harmony_steps, plenty }
+import ./plain_search { is_walled_off }
+
+// The planner checks the result against the melody's show. This is what it's given to check.
+fn expect_melody_kept(design: Design, policy: Policy, most_steps: Int) {
+  Design { floor, tune } = design
+  distances = Distances(floor)
+  alone = propose(floor, distances, tune.melody(), policy)
+  proposal = harmonize(floor, distances, tune, policy, alone, most_steps)
+    else forgo_harmony(floor, distances, tune, alone)
+  show = Show(floor, tune, proposal.orders)
+  for note in show.clunks() {
+    expect alone.misses.has(note) or not tune.is_melody(note)
+    miss = proposal.misses.get(note) else panic("a promise was broken")
+    expect (miss == :walled_off) == is_walled_off(floor, note.pitch)
+    expect miss != :gave_way or not tune.is_melody(note)
+  }
+
+  for tick in 0..show.last_tick() {
+    orders = proposal.orders.map(list => list.get(tick) else :wait)
+    expect show.scenes[tick].after(floor, orders) == show.scenes[tick + 1]
+  }
+}
+
+test "on any floor, the melody is kept, every order is carried out and each clunk has a reason" (
+  seed: u32,
+  policy: Policy,
+) {
+  set_time_limit(120s)
+  expect_melody_kept(random_chords(seed), policy, harmony_steps)
+}
+
+test "that holds wherever the steps run out" (seed: u32, policy: Policy) {
+  set_time_limit(120s)
+  expect_melody_kept(random_chords(seed), policy, Int(seed % 5000))
+}
+
+test "no liberty is given up unless taking them all would lose a melody note" (
+  seed: u32,
+  policy: Policy,
+) {
+  set_time_limit(120s)
+  Design { floor, tune } = random_chords(seed)
+  distances = Distances(floor)
+  (alone, greedy) =
+    (propose(floor, distances, tune.melody(), policy), propose(floor, distances, tune, policy))
+  is_easy = [alone, greedy].all(
+    it => it.attempts.all((_, attempt) => attempt.miss != :crowded and attempt.steps < 2500)
+  )
+  is_harmless = alone.attempts.all((note, attempt) => {
+    greedy.attempts.get(note)?.miss is none or alone.misses.has(note)
+  })
+
+  if is_easy and is_harmless {
+    expect harmonize(floor, distances, tune, policy, alone, plenty)?.orders == greedy.orders
+  }
+}
