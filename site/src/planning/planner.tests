@@ -213,3 +213,13 @@ test "on any floor, harmony costs the melody nothing, and hammers are taken just
     expect miss == :walled_off or (miss == :taken) == are_all_taken
   }
 }
+
+// The third hammer is set in a wall between D's room and the one with E′. Once D is on it, the
+// robot that has E′ can't clear it.
+test "a note that would spoil the last bar gives way, and the harmony between them rings" {
+  floor = "CEFGABcdxxxxx R........Hxxx xxxxHxxxxxxxx DRHRexxxxxxxx" + "x".repeat(39)
+  tune = tune_of("(DG)" + "(CG)".repeat(62) + "e", 6)
+  planned = plan(floor_of(floor), tune)
+  expect planned.misses.keys() == [Note { beat: 0, pitch: :d }]
+  expect planned.misses.values() == [Miss.gave_way]
+}
