@@ -14,13 +14,13 @@ test "the clunks that are heard are the ones that were marked before Play" {
   expect heard() == marked.replace(".", "")
 }
 
-test "a click writes a note, moves it or erases it" {
+test "a click writes a note, adds one to its beat or erases it" {
   tab = open_tab("/")
   tab.click("D in bar 4, beat 4")
   tab.click("F in bar 1, beat 2")
   tab.click("E in bar 1, beat 1")
-  expect score(tab).starts_with(".FFG") and score(tab)[15] == 'D'
-  expect heard() == "DF"
+  expect score(tab).starts_with(".(FE)FG") and score(tab)[18] == 'D'
+  expect heard() == "D(FE)"
 }
 
 test "a tune can be typed, and the cursor stays on the grid" {
@@ -31,7 +31,7 @@ test "a tune can be typed, and the cursor stays on the grid" {
   for key in ["left", "down", "g", "shift+c", "a", "b", "c"] { tab.press(key) }
   expect score(tab) == "GC′AC"
   for key in ["left", "backspace", "left", "up", "enter"] { tab.press(key) }
-  expect score(tab) == "GD.C"
+  expect score(tab) == "G(C′D).C"
 }
 
 test "after a click on the ruler, Delete erases that beat's note" {

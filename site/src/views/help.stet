@@ -62,4 +62,10 @@ view Guide() {
     "Click to write or erase a note, or type A to G, with Shift for the high ones. Click the ruler "
     "to see the warehouse on that beat. The lanes below show what hangs at each hammer."
   </p>
+  <h3>"Chords"</h3>
+  <p>
+    "Click up to four notes on one beat to make a chord. The highest is the melody, and the dimmer "
+    "ones are harmony. Each needs a hammer of its own, and harmony never costs the melody a note. "
+    "Typing a letter replaces the whole beat, and Backspace empties it."
+  </p>
 }

@@ -22,8 +22,11 @@ button:focus-visible { outline: 2px solid white; outline-offset: -1px }
 .cell:nth-child(even) { background: #ffffff05 }
 .cell:hover { background: color-mix(in srgb, var(--pitch) 35%, transparent) }
 .cell[aria-pressed=true] { background: var(--pitch); color: var(--night) }
+.cell.harmony { background: color-mix(in srgb, var(--pitch) 28%, var(--panel)); color: var(--pitch); font-weight: 400 }
 .cell.clunk { background: #3a3036; color: #ffd0d0; border: 1.5px dashed var(--alarm) }
-.now .cell[aria-pressed=true]:not(.clunk) { box-shadow: 0 0 14px 2px var(--pitch) }
+.cell.clunk.harmony { background: #2a262f; color: #e0b0b0; border-width: 1px }
+.now .cell.harmony:not(.clunk) { box-shadow: 0 0 6px var(--pitch) }
+.now .cell[aria-pressed=true]:not(.clunk, .harmony) { box-shadow: 0 0 14px 2px var(--pitch) }
 
 @media (prefers-reduced-motion: no-preference) { #score { scroll-behavior: smooth } }
 @media (pointer: coarse) { #score { --row: 26px } }

@@ -1,6 +1,7 @@
 // The grid in which the tune is written, and on which each missed delivery is marked.
 import icons { Icon }
-import ../rules/chord { Chord }
+import widgets/toasts
+import ../rules/chord { Chord, rest }
 import ../rules/pitch { Pitch, pitch_count }
 import ../rules/show { Cue }
 import ../rules/tune { beat_name, beats_per_bar }
@@ -82,24 +83,34 @@ view Beat(beat: Int, cues: [Cue], is_now: Bool) {
 view Cell(beat: Int, pitch: Pitch, cues: [Cue]) {
   live is_missed = cues.has(:clunk(pitch))
   live is_written = cues.any(cue => cue.pitch() == pitch)
+  live is_harmony = @is_written and cues[0].pitch() != pitch
 
   <button
     id="cell-{beat}-{pitch.name}"
     class="plain cell"
     class.clunk={@is_missed}
+    class.harmony={@is_harmony}
     style.--pitch={pitch.color}
     tabindex={if @cursor == (beat, pitch) { 0 } else { -1 }}
     aria-label={"{pitch.label} in {beat_name(beat)}" + if @is_missed { ", a clunk" } else { "" }}
     aria-pressed={@is_written}
     on.focus={@last_visited = (beat, pitch)}
-    on.click={write(beat, if @is_written { none } else { pitch })}
+    on.click={toggle(beat, pitch)}
   >
     if @is_written { {pitch.label} }
   </button>
 }
 
-fn write(beat: Int, note: Pitch?) {
-  workshop.change(design => design.tune.notes[beat] = Chord(note))
+fn toggle(beat: Int, pitch: Pitch) {
+  if workshop.design.tune.notes[beat].toggled(pitch) is some(chord) {
+    write(beat, chord)
+  } else {
+    toasts.show("A chord has at most four notes", kind: :warning)
+  }
+}
+
+fn write(beat: Int, chord: Chord) {
+  workshop.change(design => design.tune.notes[beat] = copy chord)
   playback.audition(beat)
 }
 
@@ -111,10 +122,10 @@ fn press(event: KeyEvent) {
     "ArrowRight" => visit(beat + 1, Int(pitch))
     "ArrowUp" => visit(beat, Int(pitch) + 1)
     "ArrowDown" => visit(beat, Int(pitch) - 1)
-    "Backspace" | "Delete" => write(beat, none)
+    "Backspace" | "Delete" => write(beat, rest)
     else => {
       typed = pitch_typed(event) else return
-      write(beat, typed)
+      write(beat, Chord(typed))
       visit(beat + 1, Int(typed))
     }
   }
