@@ -56,11 +56,15 @@ fn start(sounds: [Sound], delay_seconds: F64) {
   opened = @room else return
   when = opened.context.current_time + delay_seconds
 
+  // Sounds that start together share the loudness of one, so that a chord doesn't distort.
+  volume = GainNode(opened.context, gain: 1.0 / F64(sounds.size).sqrt())
+  volume.connect(opened.input)
+
   // Working out a sound's samples takes time, so none starts until they're all ready.
   var sources = List<AudioBufferSourceNode>()
   for sound in sounds {
     source = AudioBufferSourceNode(opened.context, buffer: buffer_for(sound))
-    source.connect(opened.input)
+    source.connect(volume)
     sources.push(source)
   }
 
