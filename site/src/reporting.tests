@@ -1,4 +1,4 @@
-import test_tabs { becomes_true, css, open_tab, role, wait }
+import test_tabs { BrowserTab, becomes_true, css, open_tab, role, wait }
 import ./driver { FakeSpeaker, drag, heard, is_at, two_errands }
 import ./rules/samples { crowded_codes, random_design }
 import ./sound/speaker { Speaker }
@@ -153,4 +153,29 @@ test "another robot or a slower tempo isn't offered where it would add a clunk" 
   expect tab.is_visible("1 clunk") and tab.count(css(".remedies button")) == 0
   tab.click(each("Add a robot", "Slower"))
   expect tab.is_visible("2 clunks")
+}
+
+fn melody_clunks(tab: BrowserTab) -> Int { tab.count(css(".clunk:not(.harmony)")) }
+
+test "a hammer that would mend the harmony at the melody's cost isn't offered" {
+  floor =
+    ".x..........xx..R........xxx.B....x..Cx..Ax..xx.....xD....dF.xx.Ec........e.G...xH...R.x.Hx"
+  tab = open_tab("/#{floor}-.(DE)(CD)(CDG)(EB).C(Cde)-8")
+  wait(1s)
+  expect tab.is_visible("7 clunks") and melody_clunks(tab) == 1
+  expect tab.count(css(".remedies button")) == 0
+  tab.click("Add a hammer")
+  expect tab.is_visible("4 clunks") and melody_clunks(tab) == 2
+}
+
+// Another move would leave five clunks, but two of them in the melody.
+test "a hint is the best move that spares the melody, and counts the harmony's clunks too" {
+  floor =
+    "x.x..A.F.x.CxHE...xx.D...dxHx...x..x..........xxxe..x...Bx...R..xG...H.....c..x.x..xx...H.."
+  tab = open_tab("/#{floor}-(CDE)(CDEA)Ce.E.(DFG)-8")
+  expect tab.is_visible("7 clunks") and melody_clunks(tab) == 1
+  tab.click("Suggest a move")
+  wait(2s)
+  tab.click("Make the marked move 6 clunks left")
+  expect tab.is_visible("6 clunks") and melody_clunks(tab) <= 1
 }

@@ -12,7 +12,7 @@ const most_moves = 300
 
 pub type Remedy = slow_down(Pace) | add(Equipment) | move(from: Tile, to: Tile)
 
-pub data Advice { remedy: Remedy, clunks_left: Int }
+pub data Advice { remedy: Remedy, clunks_left: Int, melody_clunks_left: Int }
 
 pub fn Remedy.apply(self, edit design: Design) {
   match self {
@@ -43,5 +43,6 @@ pub fn moves_to_try(design: Design) -> List<Remedy> {
 
 pub fn try_out(take design: Design, remedy: Remedy) -> Advice {
   remedy.apply(edit design)
-  Advice { remedy, clunks_left: plan(design.floor, design.tune).show.clunk_count() }
+  show = plan(design.floor, design.tune).show
+  Advice { remedy, clunks_left: show.clunk_count(), melody_clunks_left: show.melody_clunk_count() }
 }

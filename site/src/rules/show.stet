@@ -154,6 +154,8 @@ pub fn Show.rings_all_of(self, other: Show) -> Bool {
 
 pub fn Show.clunk_count(self) -> Int { @cues.sum(cues => cues.count(cue => cue is :clunk(_))) }
 
+pub fn Show.melody_clunk_count(self) -> Int { @cues.count(cues => cues.first() is some(:clunk(_))) }
+
 pub fn Show.tiles_driven(self) -> Int {
   List.filled_by(@floor.count(:dock), robot => @tiles_driven_by(robot)).sum()
 }

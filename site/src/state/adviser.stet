@@ -46,11 +46,18 @@ task find_hint {
   @latest_hint = if best is some(move) { :found(move) } else { :stumped }
 }
 
-// The first of the remedies that leave the fewest clunks, if that's fewer than there are now.
+// The first of the remedies that leave the fewest clunks, if that's fewer than there are now. None
+// counts that would leave more of the melody missed.
 fn best_of(remedies: [Remedy]) -> Advice? {
   // Planning one can take longer than a beat, and no frame is drawn or note sounded meanwhile.
   claim before try_remedy(_) { not playback.is_playing }
 
+  spec now = (old workshop.plan).show
+  claim if result is some(offer) {
+    offer.clunks_left < now.clunk_count() and offer.melody_clunks_left <= now.melody_clunk_count()
+  }
+
+  melody_clunks = workshop.plan.show.melody_clunk_count()
   var best: Advice? = none
   var fewest = workshop.plan.show.clunk_count()
   var time_left = patience
@@ -67,7 +74,7 @@ fn best_of(remedies: [Remedy]) -> Advice? {
 
     tried = try_remedy(remedy)
     time_left -= Clock.monotonic() - began
-    if tried.clunks_left < fewest {
+    if tried.clunks_left < fewest and tried.melody_clunks_left <= melody_clunks {
       fewest = tried.clunks_left
       best = tried
     }
