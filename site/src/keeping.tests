@@ -85,3 +85,37 @@ test "the page goes on working when nothing can be saved" {
   tab.click("Add a robot")
   expect tab.count(css("#floor .robot")) == 4
 }
+
+// The page saved this before it had chords or a sixth song.
+const saved_before_chords =
+  `{"last_opened":"own","drafts":[["ode","x.C.D.E.F...x.G...........R......`
+    + `..........H...H...R..........................x.A.B.c.d.e.x-EEFGGFEDCCDEEDD.EEFGGFEDCCDEDCC.-4"],`
+    + `["own","xx.........xxx...D.E.F...xR..C.....G..R.....H.H.....R..A.....e..Rx...B.c.d...xxx......`
+    + `...xx-.G..............-6"]],"mastered":["ode"]}`
+
+test "older pieces and stars are kept, and the sixth song is found untouched" {
+  tab = open_blank_tab()
+  tab.store(:local, "workshop", saved_before_chords)
+  tab.visit("/")
+  expect score(tab) == ".G.............." and tab.count(css(".star")) == 1
+  tab.click(css("[role=tab]:has(.star)"))
+  expect tab.is_visible("30 of 30 delivered") and tab.count(css(".met")) == 1
+  for (title, verdict) in [
+    ("Twinkle", "22 clunks"), ("Big Ben", "3 clunks"), ("Auld Lang Syne", "10 clunks"),
+    ("Canon", "7 clunks"), ("Jingle Bells", "3 clunks"),
+  ] {
+    tab.click(title)
+    expect tab.is_visible(verdict)
+  }
+
+  expect tab.is_visible("45 of 48 delivered")
+}
+
+test "two moves win the sixth song's star" {
+  tab = open_tab("/")
+  tab.click("Jingle Bells")
+  drag(tab, (12, 2), (5, 4))
+  expect tab.count(css(".star")) == 0
+  drag(tab, (0, 4), (11, 2))
+  expect tab.count(css(".star")) == 1 and tab.is_visible("Every note rings")
+}

@@ -10,6 +10,7 @@ pub table Piece | title: Str       | pace: Pace | floor: Str | notes: Str {
   quarters      | "Big Ben"        | 6          | tower      | "FAGC ..FG AF.. AFGC ..CG AF.."
   syne          | "Auld Lang Syne" | 5          | two_rooms  | "...C FEFA GFGA FFAc d..d cAAF GFGA FDDC F..."
   canon         | "Canon"          | 4          | ring       | "edcB AGAB cBAG FEFD CEGF ECED C..."
+  jingle        | "Jingle Bells"   | 4          | yard       | jingle_bells
   own           | "Your tune"      | 6          | studio     | ".... .... .... ...."
 }
 
@@ -33,6 +34,9 @@ pub fn Piece.is_mastered_by(self, show: Show) -> Bool {
 }
 
 pub fn Piece.has_challenge(self) -> Bool { @original().tune.note_count() > 0 }
+
+const jingle_bells = "(GB)(GB)(GB). (GB)(GB)(GB). (GB)(Bd)(DG)(DA) (GB)... "
+  + "(Ec)(Ec)(Ec)(Ec) (Ec)(GB)(GB)(GB) (Ad)(Ad)(Ac)(DA) (DG)..."
 
 const hall = """
   x.C.D.E.F.G.x
@@ -82,6 +86,16 @@ const ring = """
   e...........A
   .............
   x..d..c..B..x
+  """
+
+const yard = """
+  x.D..E.x.G..x
+  .............
+  R...H...H...B
+  x.....H.....x
+  A...........R
+  .............
+  x.C.F.xc.d.ex
   """
 
 const studio = """

@@ -1,5 +1,6 @@
 import ../planning/planner { plan }
 import ./chord { rest }
+import ./samples { chord_after }
 import ./tile { Tile }
 
 fn rearranged(piece: Piece, swaps: [(Tile, Tile)]) -> Design {
@@ -24,6 +25,7 @@ test "every challenge can be met" {
   expect masters(:canon, rearranged(:canon, [
     (64, 15), (38, 83), (9, 33), (46, 82), (87, 31), (6, 80),
   ]))
+  expect masters(:jingle, rearranged(:jingle, [(38, 57), (52, 37)]))
 }
 
 test "a slower tempo, more equipment or an easier tune doesn't count" {
@@ -37,4 +39,18 @@ test "a slower tempo, more equipment or an easier tune doesn't count" {
 
   expect plan(design.floor, design.tune).show.clunk_count() == 0
   expect not masters(:ode, design)
+}
+
+test "added harmony doesn't count, even if it all rings" {
+  var design = rearranged(:ode, [(2, 9)])
+  design.tune.notes[28] = chord_after([:d, :c])
+  expect plan(design.floor, design.tune).show.clunk_count() == 0
+  expect not masters(:ode, design)
+}
+
+test "nor does a song without its harmony" {
+  var design = rearranged(:jingle, [(38, 57), (52, 37)])
+  design.tune = design.tune.melody()
+  expect plan(design.floor, design.tune).show.clunk_count() == 0
+  expect not masters(:jingle, design)
 }
