@@ -16,7 +16,15 @@ aside { display: flex; flex-direction: column; gap: 10px }
 .tune { grid-column: 1 / -1; padding: 4px 12px 8px 6px }
 .report { display: flex; flex: 1; flex-direction: column; gap: 6px; outline: none }
 
-@media (max-width: 1000px) {
+/* In a short, wide window the panels stand side by side, so that all of the score's rows show. */
+@media (min-width: 1200px) and (max-height: 760px) {
+  .app { max-width: 1480px; padding-bottom: 4px }
+  .bench { grid-template-columns: minmax(0, 1fr) 260px 330px; --settings-columns: 1 }
+  aside { display: contents }
+  .stage { --floor-width: max(460px, (100vh - 360px) * 1.8) }
+}
+
+@media (max-width: 1080px) {
   nav { order: 1; width: 100% }
   .tools { margin-inline-start: auto }
 }

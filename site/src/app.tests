@@ -1,5 +1,6 @@
 import test_tabs { css, open_tab, wait }
 import ./driver { is_at }
+import ./rules/songbook { Piece }
 
 with test_tabs
 
@@ -38,4 +39,27 @@ test "on a phone, a clunk scrolls into view before it's reached" {
 test "the page survives aimless use" {
   set_time_limit(120s)
   open_tab("/").run_random_steps(60)
+}
+
+test "in a window of 1366 by 650, the floor, Play and all ten rows show without scrolling" {
+  set_time_limit(120s)
+  tab = open_tab("/")
+  tab.resize(1366, 650)
+  for piece in Piece.all {
+    tab.click(piece.title)
+    wait(1s)
+    for target in [
+      "#floor",
+      ".play",
+      "#cell-0-high_e",
+      ".beat:last-child .cell:last-child",
+      ".report",
+    ] {
+      box = tab.bounding_box(css(target))
+      expect box.x >= 0.0 and box.x + box.width <= 1366.0
+      expect box.y >= 0.0 and box.y + box.height <= 650.0
+    }
+
+    expect tab.bounding_box(css("#floor")).width > 500.0
+  }
 }

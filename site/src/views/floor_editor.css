@@ -1,6 +1,8 @@
 svg {
   display: block;
   width: 100%;
+  max-width: var(--floor-width, none);
+  margin-inline: auto;
   overflow: visible;
   border-radius: var(--panel-radius);
   cursor: cell;
