@@ -12,12 +12,24 @@ const knownDesigns = [
   "xxR....R.RBe.x.xxx...G..R.xR.F..Hx......xx..A..x..R.........x.x...xxxd...xc.C.E....H.x.xxDx-DcdGGcAcEeDcGBCcBFdF.BDE.AAc.Fc.CCFDBeEc.edAECABedEdGDFCFEECdACd-3",
 ]
 
+const fullChords = "(CEGc)(DFAd)(EGBe)(CFAc)".repeat(16)
+const chordDesigns = [
+  ...knownDesigns.map(code => code.replace(/-.*-/, `-${fullChords}-`)),
+  // These use nearly all the steps that the melody may, and then all that the harmony may.
+  "H.....cH..A.R..x..x...RxG...xd.DE...xe....x.x.x..R.R...x..H....xRB...C.FRx..xxx.x.x...xx...-(CDcd)(DEAe)(DA)(DFAB)(CBce)(CDEd)(DBce)(FGBd)(Fc)(DEFd)(DEBd)(CA)(EB)(CD)(EFAc)(ABce)(CEAe)(CDAd)(De)(DF)(de)(EF)(CAde)(Ce)(GB)(DE)(EFAc)(Ee)(DFce)(DEce)(Cc)(DEGA)(EB)(FGAc)(Bd)(Gc)(EFGA)(EG)(EABc)(DEcd)(Gd)(DFAc)(CEAd)(DF)(DEFd)(EBde)(Dcde)(GB)(Dc)(EFAB)(FB)(Gc)(CGBd)(CFAc)..(CGBc)(DEFe)(GB)(DBde)(Ac)(CG)(CB).-11",
+  ".x..dDx...xx.xHx......x....Hx...x.R.....F.R.x.BCR...........AR.G.x.x.R.xEe.x...HxRxc..x..x.-(AB)(CFAe)(Ce)(cd)(CFBd)(Gcde)(Gd)(Ae)(EBce)(Dd)(DA)(Ee)(GB)(Dd)(ce)(Ecde)(FGBe)(CDEB)(DB)(DEBd)(CEGB)(DEde)(EFGd)(Gcde)(CAce)(DA)(CGAc)(DFcd)(DEde)(CFBd)(DE)(CEAB)(CFAc)(DBde)(DGde)(CEBd)(CDEe).(DEFB)(DEFe)(CDAd)(Fd)(Ed)(CDAc)(FGde)(Cc)(DABc)(DEAc)(EFGc)(CEFG)(Dd)(Bd)(CEFe)(DEGd)(CFGB)(EGBd)(Cd)(FGcd)(FA)(EGde)(Cd)(CG)(DEde)(Fd)-8",
+]
+
 // The longest and slowest tune, with every robot and hammer, among enough crates to jam them.
-function crowdedDesign(seed) {
+function crowdedDesign(seed, parts) {
   const below = limit => (seed = (seed * 48271 + 11) % 2147483647) % limit
   const tiles = [...("CDEFGABcdeHHHHRRRRRR" + "x".repeat(18 + below(10))).padEnd(91, ".")]
   const floor = Array.from({ length: 91 }, () => tiles.splice(below(tiles.length), 1)[0])
-  const notes = Array.from({ length: 64 }, () => "CDEFGABcde"[below(10)])
+  const notes = Array.from({ length: 64 }, () => {
+    const unused = [..."CDEFGABcde"]
+    const chord = Array.from({ length: parts }, () => unused.splice(below(unused.length), 1)[0])
+    return parts > 1 ? `(${chord.join("")})` : chord[0]
+  })
   return `${floor.join("")}-${notes.join("")}-12`
 }
 
@@ -46,9 +58,10 @@ function install() {
   window.player = {
     settle: () => time(() => {}, () => find(".verdict")),
     open: code => time(() => location.hash = code, () => !location.hash),
-    erase: () => time(() => all(".cell[aria-pressed=true]").pop().click()),
+    erase: () => time(() => all(".cell[aria-pressed=true]:not(.harmony)").pop().click()),
     pressHint: () => time(() => find(".hint button")?.click(), () => !find(".hint [aria-busy]")),
     promise: () => find(".hint small")?.textContent,
+    melodyMisses: () => all(".clunk:not(.harmony)").length,
     misses: () => all(".misses li").map(miss => miss.textContent),
   }
 }
@@ -69,6 +82,7 @@ async function check(tab, code) {
   }
 
   const promise = await tab.run("player.promise()")
+  const melodyMisses = await tab.run("player.melodyMisses()")
   if (promise) times.move = await tab.run("player.pressHint()")
   const misses = await tab.run("player.misses()")
   console.log(code.slice(0, 13), JSON.stringify(times), promise ?? "no move")
@@ -78,6 +92,7 @@ async function check(tab, code) {
 
   assert(times.hint.took <= 10_000, `the hint took ${times.hint.took} ms on ${code}`)
   if (promise) assert.equal(misses.length, count(promise))
+  assert(await tab.run("player.melodyMisses()") <= melodyMisses)
   await load(tab)
   assert.deepEqual(await tab.run("player.misses()"), misses)
 }
@@ -100,13 +115,15 @@ async function checkSlowly(tab, code) {
 
 const browser = await start(process.env.SITE ?? "site/tmp/site")
 try {
-  for (const code of [...Array.from({ length: 16 }, (_, i) => crowdedDesign(i)), ...knownDesigns]) {
+  const generated = (length, parts) => Array.from({ length }, (_, i) => crowdedDesign(i, parts))
+  for (const code of [...chordDesigns, ...generated(8, 4), ...generated(16, 1), ...knownDesigns]) {
     const tab = await browser.openTab()
     await check(tab, code)
     await tab.close()
   }
 
   await checkSlowly(await browser.openTab(), knownDesigns[0])
+  await checkSlowly(await browser.openTab(), chordDesigns[0])
 } finally {
   await browser.stop()
 }
