@@ -1,10 +1,11 @@
 // On generated designs, what's marked, drawn and heard has to agree with the show. The seeds are
 // listed, since the 200 that a parameter would get take ten minutes.
 import test_tabs { BrowserTab, css, open_tab, wait }
-import ./driver { FakeSpeaker, heard, is_at, marks_of, score }
+import ./driver { FakeSpeaker, heard, is_at, marks_of, score, sounds_of }
 import ./planning/planner { plan }
+import ./rules/design { Design }
 import ./rules/pitch { Pitch }
-import ./rules/samples { design_of, random_design }
+import ./rules/samples { design_of, random_chords, random_design }
 import ./rules/songbook { Piece }
 import ./rules/tile { Tile }
 import ./rules/tune { Note }
@@ -16,11 +17,16 @@ fn is_on(tab: BrowserTab, selector: Str, tile: Tile) -> Bool {
   is_at(tab, selector, tile % 13, tile / 13)
 }
 
+// The first `plain` designs have no chords, and the rest do.
+fn design_for(seed: Int, plain: Int) -> Design {
+  if seed < plain { random_design(u32(seed)) } else { random_chords(u32(seed)) }
+}
+
 fn name_of(beat: Int) -> Text { "bar {beat / 4 + 1}, beat {beat % 4 + 1}" }
 
 test "every miss is marked, listed and counted before Play" {
   set_time_limit(120s)
-  design = random_design(u32(each(0..24)))
+  design = design_for(each(0..32), 24)
   planned = plan(design.floor, design.tune)
   cues = planned.show.cues
   tab = open_tab("/#{design.code()}")
@@ -52,7 +58,7 @@ test "every miss is marked, listed and counted before Play" {
 
 test "each note is heard once, on time and as it was marked" {
   set_time_limit(120s)
-  design = random_design(u32(each(0..12)))
+  design = design_for(each(0..16), 12)
   cues = plan(design.floor, design.tune).show.cues
   tab = open_tab("/#{design.code()}")
   tab.set_frame_rate(8)
@@ -64,7 +70,7 @@ test "each note is heard once, on time and as it was marked" {
     for (until_ms, count) in [(due_ms - 10, beat), (due_ms + 260, beat + 1)] {
       wait(Duration.from_ms(until_ms - waited_ms))
       waited_ms = until_ms
-      expect heard() == marks_of(cues[..count]).replace(".", "")
+      expect heard() == sounds_of(cues[..count])
     }
   }
 
@@ -91,7 +97,7 @@ test "every beat of the longest tune sounds as it's marked, when it's jumped to 
 
 test "a beat's picture is the show's, with a chime at a hammer just if it rings" {
   set_time_limit(120s)
-  design = random_design(u32(each(0..12)))
+  design = design_for(each(0..16), 12)
   show = plan(design.floor, design.tune).show
   tab = open_tab("/#{design.code()}")
   for beat in 0..show.cues.size by 5 {
@@ -101,12 +107,14 @@ test "a beat's picture is the show's, with a chime at a hammer just if it rings"
     expect tab.count(css("#floor .robot")) == scene.robots.size
     expect scene.robots.all(tile => is_on(tab, ".robot", tile))
 
-    pitch = design.tune.notes[beat].melody() else continue
-    is_at_hammer = design.floor.tiles_with(:hammer).any(tile => {
-      is_on(tab, ".hammer", tile) and is_on(tab, ".chime[data-pitch={pitch.name}]", tile)
-    })
+    for i, pitch in design.tune.notes[beat].pitches {
+      is_at_hammer = design.floor.tiles_with(:hammer).any(tile => {
+        is_on(tab, ".hammer", tile) and is_on(tab, ".chime[data-pitch={pitch.name}]", tile)
+      })
 
-    expect is_at_hammer == (show.cues[beat][0] is :ring(_, _))
-    expect heard() == before + if is_at_hammer { pitch.label } else { "x" }
+      expect is_at_hammer == (show.cues[beat][i] is :ring(_, _))
+    }
+
+    expect heard() == before + sounds_of(show.cues[beat..=beat])
   }
 }

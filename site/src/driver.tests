@@ -67,6 +67,18 @@ pub fn marks_of(beats: [List<Cue>]) -> Text {
   beats.map(cues => if cues.is_empty() { "." } else { together(cues.map(mark_of)) }).join("")
 }
 
+// What `heard` should read for these beats.
+pub fn sounds_of(beats: [List<Cue>]) -> Text {
+  var text = ""
+  for cues in beats {
+    var sounds = cues.filter(cue => cue is :ring(_, _)).map(mark_of)
+    if sounds.size < cues.size { sounds.push("x") }
+    text.add(together(sounds))
+  }
+
+  text
+}
+
 // A real click would move the focus, and so end a gesture.
 pub fn design_in(tab: BrowserTab) -> Design {
   tab.fire_event("Copy a link", "click")

@@ -1,7 +1,7 @@
 // A player who edits, undoes, seeks and changes pieces in any order, with a second tab open.
 import random
 import test_tabs { BrowserTab, css, open_tab, role, wait }
-import ./driver { FakeSpeaker, design_in, heard, marks_of, score }
+import ./driver { FakeSpeaker, design_in, heard, marks_of, score, sounds_of }
 import ./planning/planner { plan }
 import ./sound/speaker { Speaker }
 
@@ -49,7 +49,7 @@ test "any change stops and rewinds the show, and what plays next is what's then 
     if tab.is_visible("Play") { tab.fire_event("Play", "click") }
     tab.fire_event(css("#ruler-{beat}"), "click")
     wait(Duration.from_ms(design.tune.pace * 1000 / 6 + 260))
-    expect heard() == earlier + marks_of(cues[beat..beat + 2]).replace(".", "")
+    expect heard() == earlier + sounds_of(cues[beat..beat + 2])
     expect design_in(tab) == design and tab.is_visible("Pause")
   }
 }

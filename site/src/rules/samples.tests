@@ -37,7 +37,9 @@ pub fn random_chords(seed: u32) -> Design {
   for edit chord in design.tune.notes {
     top = Int(chord.melody() else continue)
     for _ in 0..3 {
-      if top > 0 and rng.below(10) < tenths { chord = chord.toggled(Pitch.all[rng.below(top)]) else continue }
+      if top > 0 and rng.below(10) < tenths {
+        chord = chord.toggled(Pitch.all[rng.below(top)]) else continue
+      }
     }
   }
 
