@@ -50,8 +50,6 @@ pub fn harmonize(
 
 // The melody's own orders, with all the harmony given up.
 pub fn forgo_harmony(floor: Floor, distances: Distances, tune: Tune, alone: Proposal) -> Proposal {
-  claim result.orders == alone.orders
-
   bookings = Bookings(floor, distances)
   var misses = alone.misses
   for note in tune.in_order() {

@@ -1,5 +1,6 @@
 // Turns a floor and a tune into the best show that the planner can find.
 import ../rules/floor { Floor }
+import ../rules/pitch { Pitch }
 import ../rules/show { Show }
 import ../rules/tune { Note, Tune }
 import ./dispatch { Miss, Proposal, propose }
@@ -17,6 +18,10 @@ type Draft { policy: Policy, proposal: Proposal, show: Show }
 pub fn plan(floor: Floor, tune: Tune) -> Plan {
   claim result.show.floor == floor and result.show.tune == tune
 
+  spec lead = best_draft(floor, Distances(floor), tune.melody()).show
+  claim if tune == tune.melody() { result.show == lead }
+  claim result.show.rings_all_of(lead)
+
   (distances, melody) = (Distances(floor), tune.melody())
   alone = best_draft(floor, distances, melody)
   if tune == melody {
@@ -25,11 +30,20 @@ pub fn plan(floor: Floor, tune: Tune) -> Plan {
 
   if harmonize(floor, distances, tune, alone.policy, alone.proposal, harmony_steps)
       is some(proposal) {
-    full = plan_of(floor, tune, proposal)
+    full = plan_of(Show(floor, tune, proposal.orders), proposal.misses)
     if full.show.rings_all_of(alone.show) { return full }
   }
 
-  plan_of(floor, tune, forgo_harmony(floor, distances, tune, alone.proposal))
+  plan_of(alone.show.with_tune(tune), forgo_harmony(floor, distances, tune, alone.proposal).misses)
+}
+
+// Whatever rings with all the harmony erased also rings with it there.
+pub proof fn harmony_spares_the_melody(floor: Floor, tune: Tune, beat: Int, pitch: Pitch) {
+  claim if plan(floor, tune.melody()) returns alone {
+    if plan(floor, tune) returns full {
+      not alone.show.rings(beat, pitch) or full.show.rings(beat, pitch)
+    }
+  }
 }
 
 fn best_draft(floor: Floor, distances: Distances, melody: Tune) -> Draft {
@@ -55,14 +69,15 @@ fn draft_by(floor: Floor, distances: Distances, melody: Tune, policy: Policy) ->
 
 // Harmony that was left out rings anyway if its chime happens to be up. So only the show can tell
 // which notes need a reason, and whether higher ones have all the hammers.
-fn plan_of(floor: Floor, tune: Tune, proposal: Proposal) -> Plan {
-  show = Show(floor, tune, proposal.orders)
+fn plan_of(take show: Show, reasons: Map<Note, Miss>) -> Plan {
+  claim result.show == show
+
   var misses = Map<Note, Miss>()
   for note in show.clunks() {
-    miss = proposal.misses.get(note) else continue
+    miss = reasons.get(note) else continue
     higher =
       show.cues[note.beat].count(cue => cue is :ring(pitch, _) and Int(pitch) > Int(note.pitch))
-    misses[note] = if miss != :walled_off and higher == floor.count(:hammer) {
+    misses[note] = if miss != :walled_off and higher == show.floor.count(:hammer) {
       :taken
     } else {
       miss

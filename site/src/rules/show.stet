@@ -85,6 +85,19 @@ pub fn Show.new(floor: Floor, tune: Tune, orders: [List<Order>]) -> Show {
   Show { floor, tune, cues: cues_for(floor, tune, scenes), scenes }
 }
 
+// The same moves, to another tune of the same length and tempo.
+pub fn Show.with_tune(self, tune: Tune) -> Show {
+  require tune.pace == @tune.pace and tune.notes.size == @tune.notes.size
+  claim result.floor == @floor and result.tune == tune
+  spec keeps_every_note = every beat, chord in @tune.notes {
+    every pitch: Pitch { not chord.has(pitch) or tune.notes[beat].has(pitch) }
+  }
+
+  claim if keeps_every_note { result.rings_all_of(self) }
+
+  Show { floor: @floor, tune, scenes: @scenes, cues: cues_for(@floor, tune, @scenes) }
+}
+
 // At the first order that would break a rule, all the robots halt for good.
 fn rehearse(floor: Floor, orders: [List<Order>], last_tick: Int) -> List<Scene> {
   claim result.size > last_tick and result.first() == Scene.opening(floor)
@@ -136,6 +149,12 @@ pub fn Show.clunks(self) -> List<Note> {
 }
 
 pub fn Show.rings(self, beat: Int, pitch: Pitch) -> Bool {
+  claim result
+    == (@tune.notes.get(beat) is some(chord)
+      and chord.has(pitch)
+      and @scenes[beat_tick(@tune.pace, beat)].place_of(pitch) is :hung(tile)
+      and @floor.fixtures[tile] == :hammer)
+
   @cues.get(beat) is some(cues) and cues.any(cue => cue is :ring(rung, _) and rung == pitch)
 }
 

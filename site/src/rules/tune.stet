@@ -62,6 +62,16 @@ pub fn Tune.in_order(self) -> List<Note> {
 
 // This tune with all its harmony erased.
 pub fn Tune.melody(self) -> Tune {
+  claim result.pace == @pace and result.notes.size == @notes.size
+  claim every chord in result.notes { chord.pitches.size <= 1 }
+  claim if every chord in @notes { chord.pitches.size <= 1 } { result == self }
+  claim every beat, chord in @notes {
+    every pitch: Pitch {
+      result.notes[beat].has(pitch)
+        == (chord.has(pitch) and every other in chord.pitches { Int(other) <= Int(pitch) })
+    }
+  }
+
   Tune { notes: @notes.map(chord => Chord(chord.melody())), pace: @pace }
 }
 
