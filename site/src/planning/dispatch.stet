@@ -28,6 +28,7 @@ pub table Miss | excuse: Str {
 // How the search for a note went at the time, though a later booking may mend a miss.
 pub data Attempt { miss: Miss?, steps: Int }
 
+// `attempts` is kept only for a melody, which its harmony is then planned around.
 pub data Proposal {
   orders: List<List<Order>>,
   misses: Map<Note, Miss>,

@@ -93,7 +93,7 @@ fn Arranger.book_freely(edit self, edit bookings: Bookings, at: Int) -> Liberty?
     return none
   }
 
-  liberty = Liberty { at, before: bookings }
+  liberty = Liberty { at, before: copy bookings }
   steps = if is_melody { @steps_for_melody(note) } else { min(steps_per_search, @spare_steps()) }
   miss = @provide(edit bookings, note, choices, steps)
   if is_melody or miss is none { liberty } else { none }
@@ -167,7 +167,7 @@ fn Arranger.blame(edit self, liberties: [Liberty], at: Int) -> Int {
 }
 
 fn Arranger.can_save_melody(edit self, from: Liberty, last: Int) -> Bool {
-  var bookings = from.before
+  var bookings = copy from.before
   for at in from.at..=last {
     @book_plainly(edit bookings, at)
     if @has_lost_melody(bookings, at) { return false }

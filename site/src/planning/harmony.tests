@@ -1,5 +1,5 @@
 import ../rules/design { Design }
-import ../rules/samples { design_of, random_chords }
+import ../rules/samples { random_chords }
 import ../rules/show { Show }
 import ./dispatch { propose }
 import ./effort { harmony_steps, plenty }
@@ -58,4 +58,18 @@ test "no liberty is given up unless taking them all would lose a melody note" (
   if is_easy and is_harmless {
     expect harmonize(floor, distances, tune, policy, alone, plenty)?.orders == greedy.orders
   }
+}
+
+test "a melody note that's missed and later mended is kept, and doesn't cost the harmony before it" {
+  design = random_chords(1040)
+  expect_melody_kept(design, :keep_soonest, harmony_steps)
+  (floor, tune, distances) = (design.floor, design.tune, Distances(design.floor))
+  alone = propose(floor, distances, tune.melody(), :keep_soonest)
+  expect alone.attempts.any(
+    (note, it) => note.beat == 23 and it.miss is not none and not alone.misses.has(note)
+  )
+  full = harmonize(floor, distances, tune, :keep_soonest, alone, harmony_steps)
+    else panic("it has the steps")
+  earlier = tune.in_order().filter(note => note.beat < 23 and not tune.is_melody(note))
+  expect earlier.count(note => not full.misses.has(note)) == 14
 }

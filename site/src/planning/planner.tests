@@ -223,3 +223,18 @@ test "a note that would spoil the last bar gives way, and the harmony between th
   expect planned.misses.keys() == [Note { beat: 0, pitch: :d }]
   expect planned.misses.values() == [Miss.gave_way]
 }
+
+test "if the harmony's steps run out, the melody keeps its own plan and the rest is too crowded" {
+  Design { floor, tune } = random_chords(319)
+  planned = plan(floor, tune)
+  expect planned.show.scenes == plan(floor, tune.melody()).show.scenes
+  harmony = planned.show.clunks().filter(note => not tune.is_melody(note))
+  expect harmony.any(note => planned.misses.get(note) == :crowded)
+  expect harmony.all(note => planned.misses.get(note) is some(:walled_off | :taken | :crowded))
+}
+
+test "at most one generated design with chords in forty has a note that's too crowded" {
+  set_time_limit(120s)
+  designs = List.filled_by(1000, seed => random_chords(u32(seed)))
+  expect designs.count(it => plan(it.floor, it.tune).misses.values().has(Miss.crowded)) <= 25
+}
