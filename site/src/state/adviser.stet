@@ -62,6 +62,11 @@ fn best_of(remedies: [Remedy]) -> Advice? {
   var fewest = workshop.plan.show.clunk_count()
   var time_left = patience
   for remedy in remedies {
+    invariant fewest <= now.clunk_count()
+    invariant if best is some(offer) {
+      offer.clunks_left == fewest < now.clunk_count() and offer.melody_clunks_left <= melody_clunks
+    }
+
     if fewest == 0 or time_left <= 0s { break }
     var began = Clock.monotonic()
     await sleep(1ms)
