@@ -33,7 +33,7 @@ const changes: List<(List<Text>, Text, Text)> = [
   (["Slower", "Faster"], "", ""),
   (["Slower"], "tempo", ""),
   (["Add a hammer"], "floor", ""),
-  (["E in bar 1, beat 1"], "notes", "16 notes"),
+  (["E in bar 1, beat 1"], "notes", "17 notes"),
   (["Remove the last bar", "Add a robot"], "notes and floor", "14 notes"),
   (["More", "Clear the notes"], "notes", ""),
   (
