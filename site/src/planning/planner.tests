@@ -160,6 +160,13 @@ test "a tune without chords has the link and the show that it had before there w
     == "c4f586747aa80b03537fa21ac468b5b704753b4581b6ce7ecb11903ebdf43641"
 }
 
+test "a tune with chords has the link and the show that it had before there was swing" {
+  set_time_limit(120s)
+  designs = [Piece.jingle.original()][..] + List.filled_by(300, seed => random_chords(u32(seed)))
+  expect codec.hex(sha256.sha256(designs.map(transcript_of).join("\n")))
+    == "2295a672e520979c230b66f65f8d59cde0ca0e740a7e07e502dc032c48b4a825"
+}
+
 fn plan_for(code: Str) -> Plan {
   design = design_of(code)
   plan(design.floor, design.tune)
