@@ -1,7 +1,7 @@
 import random
 import ../rules/design { Design }
 import ../rules/samples {
-  crowded_codes, design_of, floor_after, random_chords, random_design, tune_of,
+  crowded_codes, design_of, floor_after, random_chords, random_design, tune_of, with_swing,
 }
 import ../rules/show { Show }
 import ../rules/songbook { Piece }
@@ -47,14 +47,15 @@ fn checked_misses(design: Design, policy: Policy) -> List<Miss> {
 test "on any floor, a note is missed only if no robot can bring it or the steps ran out, and says which" (
   seed: u32,
   policy: Policy,
+  is_swung: Bool,
 ) {
   set_time_limit(120s)
-  _ = checked_misses(random_design(seed), policy)
+  _ = checked_misses(with_swing(random_design(seed), is_swung), policy)
 }
 
-test "so is a note of a chord" (seed: u32, policy: Policy) {
+test "so is a note of a chord" (seed: u32, policy: Policy, is_swung: Bool) {
   set_time_limit(120s)
-  var design = random_chords(seed)
+  var design = with_swing(random_chords(seed), is_swung)
   design.tune.notes.truncate(24)
   _ = checked_misses(design, policy)
 }

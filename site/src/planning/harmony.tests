@@ -1,5 +1,5 @@
 import ../rules/design { Design }
-import ../rules/samples { random_chords }
+import ../rules/samples { random_chords, with_swing }
 import ../rules/show { Show }
 import ./dispatch { propose }
 import ./effort { harmony_steps, plenty }
@@ -29,9 +29,10 @@ fn expect_melody_kept(design: Design, policy: Policy, most_steps: Int) {
 test "on any floor, the melody is kept, every order is carried out and each clunk has a reason" (
   seed: u32,
   policy: Policy,
+  is_swung: Bool,
 ) {
   set_time_limit(120s)
-  expect_melody_kept(random_chords(seed), policy, harmony_steps)
+  expect_melody_kept(with_swing(random_chords(seed), is_swung), policy, harmony_steps)
 }
 
 test "that holds wherever the steps run out" (seed: u32, policy: Policy) {

@@ -3,7 +3,7 @@ import sha256
 import ../rules/design { Design }
 import ../rules/samples {
   crowded_codes, design_of, floor_after, floor_of, plain_plan, random_chords, random_design,
-  tune_of,
+  tune_of, with_swing,
 }
 import ../rules/songbook { Piece }
 
@@ -102,9 +102,10 @@ fn expect_promises_kept(design: Design, policy: Policy) {
 test "on any floor, every order is carried out and just the promised notes ring" (
   seed: u32,
   policy: Policy,
+  is_swung: Bool,
 ) {
   set_time_limit(120s)
-  expect_promises_kept(random_design(seed), policy)
+  expect_promises_kept(with_swing(random_design(seed), is_swung), policy)
 }
 
 // G is jammed for bar 2, beat 4. But once the next note's robot has set off, the way is clear, and
@@ -205,11 +206,12 @@ test "a drone stays on its hammer under a moving melody" {
 
 test "on any floor, harmony costs the melody nothing, and hammers are taken just when it's said" (
   seed: u32,
+  is_swung: Bool,
 ) {
   set_time_limit(120s)
-  Design { floor, tune } = random_chords(seed)
+  Design { floor, tune } = with_swing(random_chords(seed), is_swung)
   planned = plan(floor, tune)
-  lost = plan(floor, random_design(seed).tune).show.clunks()
+  lost = plan(floor, with_swing(random_design(seed), is_swung).tune).show.clunks()
   expect planned.misses.keys() == planned.show.clunks()
   for note, miss in planned.misses {
     cues = planned.show.cues[note.beat]

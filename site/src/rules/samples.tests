@@ -46,6 +46,10 @@ pub fn random_chords(seed: u32) -> Design {
   design
 }
 
+pub fn with_swing(design: Design, is_swung: Bool) -> Design {
+  Design { ..design, tune: Tune { ..design.tune, is_swung } }
+}
+
 pub const plain_plan = """
   CDEFGABcde...
   R.R..........

@@ -24,7 +24,7 @@ pub type Show {
   pub readonly scenes: List<Scene>,
   pub readonly cues: List<List<Cue>>,
 }
-  claim @scenes.size > beat_tick(@tune.pace, @tune.notes.size) and @cues.size == @tune.notes.size
+  claim @scenes.size > beat_tick(@tune, @tune.notes.size) and @cues.size == @tune.notes.size
   // Two robots never share a tile.
   claim every scene in @scenes { shares_no_tile(scene) }
   // They never pass through each other, and chimes move only by being handed over.
@@ -42,7 +42,7 @@ pub type Show {
   }
   // A note rings just when its own chime is at a hammer on that beat, and otherwise it's a clunk.
   claim every beat, cues in @cues {
-    are_true_cues(@floor, @scenes[beat_tick(@tune.pace, beat)], @tune.notes[beat], cues)
+    are_true_cues(@floor, @scenes[beat_tick(@tune, beat)], @tune.notes[beat], cues)
   }
 
 spec fn are_true_cues(floor: Floor, scene: Scene, chord: Chord, cues: [Cue]) -> Bool {
@@ -85,9 +85,10 @@ pub fn Show.new(floor: Floor, tune: Tune, orders: [List<Order>]) -> Show {
   Show { floor, tune, cues: cues_for(floor, tune, scenes), scenes }
 }
 
-// The same moves, to another tune of the same length and tempo.
+// The same moves, to another tune of the same length, tempo and swing.
 pub fn Show.with_tune(self, tune: Tune) -> Show {
-  require tune.pace == @tune.pace and tune.notes.size == @tune.notes.size
+  require tune.pace == @tune.pace and tune.is_swung == @tune.is_swung
+  require tune.notes.size == @tune.notes.size
   claim result.floor == @floor and result.tune == tune
   spec keeps_every_note = every beat, chord in @tune.notes {
     every pitch: Pitch { not chord.has(pitch) or tune.notes[beat].has(pitch) }
@@ -152,7 +153,7 @@ pub fn Show.rings(self, beat: Int, pitch: Pitch) -> Bool {
   claim result
     == (@tune.notes.get(beat) is some(chord)
       and chord.has(pitch)
-      and @scenes[beat_tick(@tune.pace, beat)].place_of(pitch) is :hung(tile)
+      and @scenes[beat_tick(@tune, beat)].place_of(pitch) is :hung(tile)
       and @floor.fixtures[tile] == :hammer)
 
   @cues.get(beat) is some(cues) and cues.any(cue => cue is :ring(rung, _) and rung == pitch)

@@ -17,6 +17,12 @@ test "a chime that's one tick late is a clunk" {
   expect show_of([deliver_c(22), []]).cues == [[:clunk(:c)], [:clunk(:d)], [], [:ring(:c, 27)]]
 }
 
+test "a swung note rings if its chime is there by the late beat, and not a tick after" {
+  tune = Tune { ..tune_of(".C..", 6), is_swung: true }
+  (wait, clunks) = each((29, 0), (30, 1))
+  expect Show(floor_of(plain_plan), tune, [deliver_c(wait), []]).clunk_count() == clunks
+}
+
 test "orders that would cause a crash halt the robots for good" {
   show = show_of([deliver_c(0), [:wait, :drive(14), :wait, :drive(16)]])
   expect show.scenes.all(scene => scene.robots == [13, 15])

@@ -19,18 +19,24 @@ pub const slowest_pace = 12
 pub type Pace = Int where fastest_pace <= it <= slowest_pace
 
 // `notes` has a chord for each beat.
-pub data Tune { notes: List<Chord>, pace: Pace }
+pub data Tune { notes: List<Chord>, pace: Pace, is_swung: Bool = false }
   where beats_per_bar <= notes.size <= most_beats and notes.size % beats_per_bar == 0
 
 pub data Note { beat: Int, pitch: Pitch }
 
-// When the claims take a beat to fall: after four seconds of six ticks, and a pace for each earlier
-// beat. It's stated apart from the code, so that a slip can't change both.
-pub spec fn beat_tick(pace: Pace, beat: Int) -> Int { 4 * 6 + beat * pace }
+// When the claims take a beat to fall. It's stated apart from the code, so that a slip can't change
+// both. Swing holds back a bar's second and fourth beats by the tick nearest to a third of a beat.
+pub spec fn beat_tick(tune: Tune, beat: Int) -> Int {
+  third = tune.pace / 3 + if tune.pace % 3 == 2 { 1 } else { 0 }
+  straight_tick(tune.pace, beat) + if tune.is_swung and beat % 4 is 1 | 3 { third } else { 0 }
+}
+
+// Without swing, it's after four seconds of six ticks, and a pace for each earlier beat.
+spec fn straight_tick(pace: Pace, beat: Int) -> Int { 4 * 6 + beat * pace }
 
 pub fn beats_per_minute(pace: Pace) -> Int {
   // That many beats take a minute, to within half a beat.
-  claim -pace <= 2 * (beat_tick(pace, result) - beat_tick(pace, 0) - 60 * 6) <= pace
+  claim -pace <= 2 * (straight_tick(pace, result) - straight_tick(pace, 0) - 60 * 6) <= pace
 
   (60 * ticks_per_second + pace / 2) / pace
 }
@@ -40,9 +46,18 @@ pub fn beat_name(beat: Int) -> Text {
 }
 
 pub fn Tune.tick_of(self, beat: Int) -> Int {
-  claim result == beat_tick(@pace, beat)
+  claim result == beat_tick(self, beat)
 
-  lead_in + beat * @pace
+  delay = if @is_swung and beat % 2 == 1 { (@pace + 1) / 3 } else { 0 }
+  lead_in + beat * @pace + delay
+}
+
+// The latest beat that has been struck by this tick, which is negative during the lead-in.
+pub fn Tune.beat_at(self, tick: Int) -> Int {
+  claim beat_tick(self, result) <= tick < beat_tick(self, result + 1)
+
+  beat = (tick - lead_in).floor_div(@pace)
+  if tick < @tick_of(beat) { beat - 1 } else { beat }
 }
 
 // The tick at which the last beat is over.
@@ -62,7 +77,7 @@ pub fn Tune.in_order(self) -> List<Note> {
 
 // This tune with all its harmony erased.
 pub fn Tune.melody(self) -> Tune {
-  claim result.pace == @pace and result.notes.size == @notes.size
+  claim result.pace == @pace and result.is_swung == @is_swung and result.notes.size == @notes.size
   claim every chord in result.notes { chord.pitches.size <= 1 }
   claim if every chord in @notes { chord.pitches.size <= 1 } { result == self }
   claim every beat, chord in @notes {
@@ -72,7 +87,7 @@ pub fn Tune.melody(self) -> Tune {
     }
   }
 
-  Tune { notes: @notes.map(chord => Chord(chord.melody())), pace: @pace }
+  Tune { ..self, notes: @notes.map(chord => Chord(chord.melody())) }
 }
 
 pub fn Tune.is_melody(self, note: Note) -> Bool { @notes[note.beat].melody() == note.pitch }

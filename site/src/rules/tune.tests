@@ -15,6 +15,21 @@ test "beats fall a pace apart, after the lead-in" {
   expect tune.note_count() == 3
 }
 
+test "swing delays the second and fourth beats by a third of a beat, to the nearest tick" {
+  (pace, late) =
+    each((3, 1), (4, 1), (5, 2), (6, 2), (7, 2), (8, 3), (9, 3), (10, 3), (11, 4), (12, 4))
+  tune = Tune { notes: List.filled(8, rest), pace, is_swung: true }
+  expect List.filled_by(8, beat => tune.tick_of(beat) - 24 - beat * pace)
+    == [0, late, 0, late, 0, late, 0, late]
+  expect tune.end() == 24 + 8 * pace
+}
+
+test "a beat lasts until the next is struck" {
+  tune = Tune { notes: List.filled(4, rest), pace: 3, is_swung: true }
+  expect List.filled_by(14, i => tune.beat_at(23 + i))
+    == [-1, 0, 0, 0, 0, 1, 1, 2, 2, 2, 2, 3, 3, 4]
+}
+
 test "a tune has from one to sixteen bars" {
   var tune = Tune.parse("CDEF GABc", 6) else panic("a valid tune")
   for _ in 0..20 { tune.add_bar() }

@@ -1,7 +1,7 @@
 // What there is to hear in a show.
 import ../rules/pitch { Pitch }
 import ../rules/show { Cue, Show }
-import ../rules/tune { beat_tick, lead_in }
+import ../rules/tune { beat_tick }
 
 // A latch is the soft click of a chime's being handed over.
 pub type Sound = chime(Pitch) | clunk | latch
@@ -16,16 +16,17 @@ pub fn notes_at(show: Show, tick: Int) -> List<Sound> {
 
   // Every beat sounds as it's marked.
   claim every beat, cues in show.cues {
-    if tick == beat_tick(show.tune.pace, beat) { result == sounds_of(cues) }
+    if tick == beat_tick(show.tune, beat) { result == sounds_of(cues) }
   }
 
   // No note is heard between beats.
   claim if not result.is_empty() {
-    any beat in 0..show.cues.size { tick == beat_tick(show.tune.pace, beat) }
+    any beat in 0..show.cues.size { tick == beat_tick(show.tune, beat) }
   }
 
-  if tick < lead_in or (tick - lead_in) % show.tune.pace != 0 { return [] }
-  cues = show.cues.get((tick - lead_in) / show.tune.pace) else return []
+  latest = show.tune.beat_at(tick)
+  if tick != show.tune.tick_of(latest) { return [] }
+  cues = show.cues.get(latest) else return []
   sounds_of(cues)
 }
 

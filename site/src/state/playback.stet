@@ -1,6 +1,6 @@
 // Where the performance has got to.
 import ../rules/session { Session }
-import ../rules/tune { beat_tick, lead_in, ticks_per_second }
+import ../rules/tune { beat_tick, ticks_per_second }
 import ../sound/sounds { Sound, has_latch_at, notes_at }
 import ../sound/speaker { Speaker }
 import ./workshop
@@ -21,7 +21,7 @@ pub live tick = workshop.session.tick
 pub live time = F64(@tick) + workshop.session.share
 
 // This is negative during the lead-in.
-pub live beat = (@tick - lead_in).floor_div(workshop.design.tune.pace)
+pub live beat = workshop.design.tune.beat_at(@tick)
 
 live end = F64(workshop.plan.show.last_tick() + afterglow)
 pub live is_over = @time >= @end
@@ -40,7 +40,7 @@ pub fn go_to(beat: Int) {
 
 // Sounds one beat as it will be in the show, so a note that can't be delivered is a clunk here too.
 pub fn audition(beat: Int) {
-  claim before sound_note(tick, _) { tick == beat_tick((old workshop.design).tune.pace, beat) }
+  claim before sound_note(tick, _) { tick == beat_tick((old workshop.design).tune, beat) }
   claim sound_note.calls.size == 1
 
   struck_at = workshop.design.tune.tick_of(beat)
