@@ -5,7 +5,7 @@ import ./driver { FakeSpeaker, heard, is_at, marks_of, score, sounds_of }
 import ./planning/planner { plan }
 import ./rules/design { Design }
 import ./rules/pitch { Pitch }
-import ./rules/samples { design_of, random_chords, random_design }
+import ./rules/samples { design_of, random_chords, random_design, with_swing }
 import ./rules/songbook { Piece }
 import ./rules/tile { Tile }
 import ./rules/tune { Note }
@@ -17,16 +17,24 @@ fn is_on(tab: BrowserTab, selector: Str, tile: Tile) -> Bool {
   is_at(tab, selector, tile % 13, tile / 13)
 }
 
-// The first `plain` designs have no chords, and the rest do.
-fn design_for(seed: Int, plain: Int) -> Design {
-  if seed < plain { random_design(u32(seed)) } else { random_chords(u32(seed)) }
+// The first `plain` designs have no chords, and the rest do. Those from `straight` on are swung.
+fn design_for(seed: Int, plain: Int, straight: Int) -> Design {
+  design = if seed < plain { random_design(u32(seed)) } else { random_chords(u32(seed)) }
+  with_swing(design, seed >= straight)
+}
+
+// In sixths of a second after the first beat.
+fn time_of(beat: Int, design: Design) -> Int {
+  is_late = design.tune.is_swung and beat % 4 is 1 | 3
+  delay = if is_late { (F64(design.tune.pace) / 3.0).round().to_int_clamped(1, 4) } else { 0 }
+  beat * design.tune.pace + delay
 }
 
 fn name_of(beat: Int) -> Text { "bar {beat / 4 + 1}, beat {beat % 4 + 1}" }
 
 test "every miss is marked, listed and counted before Play" {
   set_time_limit(120s)
-  design = design_for(each(0..32), 24)
+  design = design_for(each(0..36), 24, 32)
   planned = plan(design.floor, design.tune)
   cues = planned.show.cues
   tab = open_tab("/#{design.code()}")
@@ -58,7 +66,7 @@ test "every miss is marked, listed and counted before Play" {
 
 test "each note is heard once, on time and as it was marked" {
   set_time_limit(120s)
-  design = design_for(each(0..16), 12)
+  design = design_for(each(0..20), 12, 16)
   cues = plan(design.floor, design.tune).show.cues
   tab = open_tab("/#{design.code()}")
   tab.set_frame_rate(8)
@@ -66,7 +74,7 @@ test "each note is heard once, on time and as it was marked" {
   var waited_ms = 0
   for beat in 0..cues.size {
     // It takes up to a frame to start, and up to another to notice a beat.
-    due_ms = 4000 + beat * design.tune.pace * 1000 / 6
+    due_ms = 4000 + time_of(beat, design) * 1000 / 6
     for (until_ms, count) in [(due_ms - 10, beat), (due_ms + 260, beat + 1)] {
       wait(Duration.from_ms(until_ms - waited_ms))
       waited_ms = until_ms
@@ -97,13 +105,13 @@ test "every beat of the longest tune sounds as it's marked, when it's jumped to 
 
 test "a beat's picture is the show's, with a chime at a hammer just if it rings" {
   set_time_limit(120s)
-  design = design_for(each(0..16), 12)
+  design = design_for(each(0..20), 12, 16)
   show = plan(design.floor, design.tune).show
   tab = open_tab("/#{design.code()}")
   for beat in 0..show.cues.size by 5 {
     before = heard()
     tab.click(css("#ruler-{beat}"))
-    scene = show.scenes[24 + beat * design.tune.pace]
+    scene = show.scenes[24 + time_of(beat, design)]
     expect tab.count(css("#floor .robot")) == scene.robots.size
     expect scene.robots.all(tile => is_on(tab, ".robot", tile))
 

@@ -1,5 +1,5 @@
 import test_tabs { css, open_tab }
-import ./driver { FakeSpeaker, design_in, score }
+import ./driver { FakeSpeaker, design_in, score, studio, walled_g }
 import ./rules/songbook { Piece }
 import ./sound/speaker { Speaker }
 
@@ -33,10 +33,6 @@ test "a damaged link says so, and changes nothing" {
   expect tab.is_visible("That link is damaged, so it wasn't opened.") and tab.is_visible("3 clunks")
 }
 
-// G's shelf is walled in.
-const walled_g =
-  "xxGx.......xxx.x.D.E.F...xR..C........R.....H.H.....R..A.....e..Rx...B.c.d...xxx.........xx"
-
 test "a chord is read in any order, and written from low to high" {
   tab = open_tab("/#{walled_g}-{each("(CEG)", "(GCE)", "%28EGC%29")}...-6")
   expect score(tab) == "(xEC)..." and tab.texts(css(".lane")) == ["E", "C"]
@@ -47,6 +43,12 @@ test "a chord is read in any order, and written from low to high" {
 
 test "anything else in parentheses makes a link damaged" {
   tab = open_tab("/#{walled_g}-{each("()", "(C)", "(CC)", "(C.)", "(CDEFG)", "(CEG")}...-6")
+  expect tab.is_visible("That link is damaged, so it wasn't opened.")
+  expect design_in(tab) == Piece.ode.original() and tab.stored(:local, "workshop") is none
+}
+
+test "a swung tune's link ends in one s, and any other ending is damaged" {
+  tab = open_tab("/#{studio}-CGCGCGCG{each("-6ss", "-6S", "-s6", "-s", "-13s")}")
   expect tab.is_visible("That link is damaged, so it wasn't opened.")
   expect design_in(tab) == Piece.ode.original() and tab.stored(:local, "workshop") is none
 }

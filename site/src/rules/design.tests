@@ -1,10 +1,15 @@
 import ./pitch { Pitch }
 import ./samples { Edit, chord_after, floor_after, plain_plan }
 
-test "a design reads back from its code" (edits: [Edit], clicks: [List<Pitch>; 8], pace: Pace) {
+test "a design reads back from its code" (
+  edits: [Edit],
+  clicks: [List<Pitch>; 8],
+  pace: Pace,
+  is_swung: Bool,
+) {
   design = Design {
     floor: floor_after(edits),
-    tune: Tune { notes: clicks.map(it => chord_after(it)), pace },
+    tune: Tune { notes: clicks.map(it => chord_after(it)), pace, is_swung },
   }
 
   expect Design.from_code(design.code()) == design
