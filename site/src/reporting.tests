@@ -1,6 +1,7 @@
 import test_tabs { BrowserTab, becomes_true, css, open_tab, role, wait }
-import ./driver { FakeSpeaker, drag, heard, is_at, two_errands }
+import ./driver { FakeSpeaker, drag, heard, is_at, score, two_errands }
 import ./rules/samples { crowded_codes, random_design }
+import ./rules/songbook { Piece }
 import ./sound/speaker { Speaker }
 
 with test_tabs, Speaker = FakeSpeaker {}
@@ -66,8 +67,8 @@ test "the threads and lanes show where each chime goes" {
   }
 }
 
-test "a note has its chime in a lane below it just when it rings" {
-  tab = open_tab("/")
+// The score's notes, with an x for each whose chime isn't in a lane below the middle of its column.
+fn notes_over_lanes(tab: BrowserTab) -> Text {
   (notes, stays) = (css(".cell[aria-pressed=true]"), css(".lane span"))
   (written, hung, spans) = (tab.texts(notes), tab.texts(stays), tab.bounding_boxes(stays))
   var found = ""
@@ -80,7 +81,21 @@ test "a note has its chime in a lane below it just when it rings" {
     found.add(if below.has(true) { written[i] } else { "x" })
   }
 
-  expect found == "EEFGGFEDxCDEEDDEEFGGFEDxxDEDCC"
+  found
+}
+
+test "a note has its chime in a lane below it just when it rings" {
+  expect notes_over_lanes(open_tab("/")) == "EEFGGFEDxCDEEDDEEFGGFEDxxDEDCC"
+}
+
+test "so does a swung note, and the columns stay evenly spaced" {
+  song = Piece.syne.original()
+  tab = open_tab("/#{song.floor.letters()}-{song.tune.letters()}-{each(3, 5, 8)}s")
+  expect notes_over_lanes(tab) == score(tab).replace(".", "")
+  columns = tab.bounding_boxes(css(".beat"))
+  for i, box in columns {
+    expect (box.x - columns[0].x - F64(i) * columns[0].width).abs() < 1.0
+  }
 }
 
 test "a hint is drawn on the floor, and following it meets the challenge" {

@@ -1,5 +1,4 @@
 // A lane under the score for each hammer, which shows the chimes that hang there in turn.
-import ../rules/tune { lead_in }
 import ../state/workshop
 
 pub view Lanes() {
@@ -16,9 +15,11 @@ pub view Lanes() {
 }
 
 // How far across the score the step into this tick is. A beat is struck in the middle of its
-// column.
+// column, even if it's swung.
 fn percent_at(tick: Int) -> F64 {
   tune = workshop.design.tune
-  beats = (F64(tick - lead_in) - 0.5) / F64(tune.pace) + 0.5
+  beat = tune.beat_at(tick - 1)
+  (from, to) = (tune.tick_of(beat), tune.tick_of(beat + 1))
+  beats = F64(beat) + (F64(tick - from) - 0.5) / F64(to - from) + 0.5
   (100.0 * beats / F64(tune.notes.size)).clamp(0.0, 100.0)
 }

@@ -57,13 +57,15 @@ pub fn strikes_near(show: Show, time: F64) -> List<Strike> {
   strikes
 }
 
-// A mallet draws back, reaches 0 degrees on the beat, and rebounds to where it rests.
+// A mallet draws back, reaches 0 degrees on the beat, and rebounds to where it rests. After a swung
+// beat, it may have to draw back for the next while it's still rebounding.
 pub fn mallet_angle(strikes: [Strike], hammer: Tile) -> F64 {
   resting = 24.0
-  strike = strikes.last_where(it => it.cue is :ring(_, tile) and tile == hammer) else return resting
-  if strike.age >= 0.0 { return resting * min(strike.age, 1.0) }
-  share = 1.0 + strike.age / windup
-  min(resting + 55.0 * share, 400.0 * (1.0 - share))
+  own = strikes.filter(it => it.cue is :ring(_, tile) and tile == hammer)
+  rebound = own.last_where(it => it.age >= 0.0).map(it => min(it.age, 1.0)) else 1.0
+  coming = own.first_where(it => it.age < 0.0) else return rebound * resting
+  share = 1.0 + coming.age / windup
+  rebound * min(resting + 55.0 * share, 400.0 * (1.0 - share))
 }
 
 // A chime swings when it's struck, and rattles where it is when it has missed its note.
