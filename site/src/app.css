@@ -19,7 +19,7 @@ aside { display: flex; flex-direction: column; gap: 10px }
 /* In a short, wide window the panels stand side by side, so that all of the score's rows show. */
 @media (min-width: 1200px) and (max-height: 760px) {
   .app { max-width: 1480px; padding-bottom: 4px }
-  .bench { grid-template-columns: minmax(0, 1fr) 260px 330px; --settings-columns: 1 }
+  .bench { grid-template-columns: minmax(0, 1fr) 260px 330px; --settings-columns: 1fr }
   aside { display: contents }
   .stage { --floor-width: max(460px, (100vh - 360px) * 1.8) }
 }

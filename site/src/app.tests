@@ -1,4 +1,4 @@
-import test_tabs { css, open_tab, wait }
+import test_tabs { css, open_blank_tab, open_tab, wait }
 import ./driver { is_at }
 import ./rules/songbook { Piece }
 
@@ -19,6 +19,19 @@ test "the page fits a phone, a tablet and a laptop" {
   for width in [360, 850, 1280] {
     tab.resize(width, 800)
     expect not tab.overflows_horizontally(css("html"))
+  }
+}
+
+test "the settings fit their panel, with a mouse or a touch screen" {
+  set_time_limit(120s)
+  tab = open_blank_tab()
+  if each(false, true) { tab.add_touch_screen() }
+  tab.visit("/")
+  for (width, height) in [(320, 800), (360, 800), (390, 800), (850, 800), (1366, 650)] {
+    tab.resize(width, height)
+    expect not tab.overflows_horizontally(css(".settings, .timing, .stepper"))
+    box = tab.bounding_box(css(".swing"))
+    expect box.x >= 0.0 and box.x + box.width <= F64(width)
   }
 }
 
@@ -51,6 +64,7 @@ test "in a window of 1366 by 650, the floor, Play and all ten rows show without 
     for target in [
       "#floor",
       ".play",
+      ".swing",
       "#cell-0-high_e",
       ".beat:last-child .cell:last-child",
       ".report",

@@ -32,6 +32,8 @@ const changes: List<(List<Text>, Text, Text)> = [
   ([], "", ""),
   (["Slower", "Faster"], "", ""),
   (["Slower"], "tempo", ""),
+  (["Swing", "Swing"], "", ""),
+  (["Swing", "Slower"], "tempo and swing", ""),
   (["Add a hammer"], "floor", ""),
   (["E in bar 1, beat 1"], "notes", "17 notes"),
   (["Remove the last bar", "Add a robot"], "notes and floor", "14 notes"),

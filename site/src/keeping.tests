@@ -100,12 +100,13 @@ test "older pieces and stars are kept, and the sixth song is found untouched" {
   expect score(tab) == ".G.............." and tab.count(css(".star")) == 1
   tab.click(css("[role=tab]:has(.star)"))
   expect tab.is_visible("30 of 30 delivered") and tab.count(css(".met")) == 1
+  expect not tab.is_checked("Swing")
   for (title, verdict) in [
     ("Twinkle", "22 clunks"), ("Big Ben", "3 clunks"), ("Auld Lang Syne", "10 clunks"),
     ("Canon", "7 clunks"), ("Jingle Bells", "3 clunks"),
   ] {
     tab.click(title)
-    expect tab.is_visible(verdict)
+    expect tab.is_visible(verdict) and not tab.is_checked("Swing")
   }
 
   expect tab.is_visible("45 of 48 delivered")
@@ -118,4 +119,12 @@ test "two moves win the sixth song's star" {
   expect tab.count(css(".star")) == 0
   drag(tab, (0, 4), (11, 2))
   expect tab.count(css(".star")) == 1 and tab.is_visible("Every note rings")
+}
+
+test "another tab hears of swing" {
+  (first, second) = (open_tab("/"), open_tab("/"))
+  first.click("Swing")
+  expect second.is_checked("Swing")
+  second.click("Swing")
+  expect not first.is_checked("Swing") and first.is_disabled("Undo")
 }

@@ -55,7 +55,7 @@ test "the help lists both pairs, and gives each command one line" {
   tab.click("Help")
   expect [",", ".", "[", "]"].all(key => tab.texts(css(".help kbd")).has(key))
   labels = tab.texts(css(".help dt"))
-  expect labels.size == 8 and Set.of(labels).size == 8
+  expect labels.size == 9 and Set.of(labels).size == 9
   expect labels[2..4] == ["Back a beat", "Forward a beat"]
   expect tab.texts(css(".help dd"))[2..4] == ["[ or ,", "] or ."]
 }

@@ -1,5 +1,5 @@
-import test_tabs { BrowserTab, css, open_tab, wait }
-import ./driver { FakeSpeaker, heard, studio, walled_g }
+import test_tabs { BrowserTab, css, open_tab, role, wait }
+import ./driver { FakeSpeaker, design_in, heard, is_at, studio, walled_g }
 import ./sound/speaker { Speaker }
 
 with test_tabs, Speaker = FakeSpeaker {}
@@ -29,6 +29,17 @@ fn timeline(tab: BrowserTab) -> Text {
   events.join(" ")
 }
 
+test "the switch moves the second and fourth beats, and ends the link in s" {
+  tab = open_tab("/#{studio}-CGCGCGCG-6")
+  expect not tab.is_checked(role(:switch, "Swing"))
+  expect timeline(tab) == "C@0 G@6 C@12 G@18 C@24 G@30 C@36 G@42"
+  tab.click("Swing")
+  expect tab.texts(css(".stepper b"))[0] == "60" and tab.texts(role(:timer)) == ["Ready"]
+  expect timeline(tab) == "C@0 G@8 C@12 G@20 C@24 G@32 C@36 G@44"
+  tab.click("Copy a link")
+  expect (tab.copied() else "").ends_with("#{studio}-CGCGCGCG-6s")
+}
+
 test "a swung link's second and fourth beats come late, with their chords and their clunks" {
   (code, tempo, events) = each(
     ("{studio}-CGCG-4s", "90", "C@0 G@5 C@8 G@13"),
@@ -44,4 +55,64 @@ test "the keys step through a swung tune a beat at a time" {
   tab = open_tab("/#{studio}-CDEF-12s")
   for key in ["]", "]", "]", "]", "[", "[", "["] { tab.press(key) }
   expect heard() == "CDEFEDC"
+}
+
+test "swing is one step of Undo, outlasts the notes and a reload, and belongs to its piece" {
+  tab = open_tab("/#{studio}-CGCG-6")
+  tab.press("s")
+  expect tab.is_checked("Swing")
+  tab.click("Undo")
+  expect not tab.is_checked("Swing") and design_in(tab).code() == "{studio}-CGCG-6"
+  tab.click("Redo")
+  expect tab.is_checked("Swing")
+  for button in ["More", "Clear the notes", "Clear"] { tab.click(button) }
+  expect tab.is_checked("Swing")
+  tab.reload()
+  expect tab.is_checked("Swing") and design_in(tab).code() == "{studio}-....-6s"
+  tab.click("Ode to Joy")
+  expect not tab.is_checked("Swing")
+}
+
+test "starting over names swing alone, and turns it off" {
+  tab = open_tab("/")
+  for button in ["Swing", "More", "Start this piece over"] { tab.click(button) }
+  expect tab.has_text(css("dialog"), "You'll lose your changes to its swing.")
+  tab.click("Start over")
+  expect not tab.is_checked("Swing") and tab.is_visible("3 clunks")
+}
+
+test "with the focus on the switch, S and Enter work it, and Space plays" {
+  tab = open_tab("/")
+
+  // Asking about layout moves the test to Chromium, where Space would tick a checkbox.
+  expect tab.bounding_box("Swing").width > 0.0
+  tab.click("Swing")
+  tab.press("space")
+  expect tab.is_checked("Swing") and tab.is_visible("Pause")
+  tab.press(each("s", "enter"))
+  expect not tab.is_checked("Swing") and tab.texts(role(:timer)) == ["Ready"]
+  tab.press("ctrl+z")
+  expect tab.is_checked("Swing")
+}
+
+test "S writes no note in the score, and swings just once while it's held" {
+  tab = open_tab("/#{studio}-CGCG-6")
+  tab.focus("C in bar 1, beat 1")
+  tab.key_down("s")
+  tab.key_repeat("s")
+  expect design_in(tab).code() == "{studio}-CGCG-6s"
+}
+
+test "S puts down what's held, and Undo then takes back only the swing" {
+  tab = open_tab("/")
+  tab.focus(css("#floor"))
+  for key in ["right", "right", "enter", "down", "s", "ctrl+z"] { tab.press(key) }
+  expect not tab.is_checked("Swing") and is_at(tab, ".shelf[data-pitch=c]", 2, 1)
+}
+
+test "the help explains swing, and lists its key" {
+  tab = open_tab("/")
+  tab.click("Help")
+  expect tab.has_text(css(".help"), "second and fourth beats of each bar late")
+  expect tab.texts(css(".help dl > div")).has("Swing S")
 }

@@ -46,6 +46,7 @@ fn differences(design: Design, original: Design) -> Text {
   if design.tune.notes != original.tune.notes { parts.push("notes") }
   if design.floor != original.floor { parts.push("floor") }
   if design.tune.pace != original.tune.pace { parts.push("tempo") }
+  if design.tune.is_swung != original.tune.is_swung { parts.push("swing") }
   last = parts.pop() else panic("the designs differ")
   if parts.is_empty() { last } else { "{parts.join(", ")} and {last}" }
 }

@@ -75,6 +75,12 @@ pub fn change(make_change: fn(edit Design)) {
   keep(next)
 }
 
+// Its key can be pressed during a gesture, which is then a step of its own.
+pub fn toggle_swing() {
+  finish_gesture()
+  change(design => design.tune.is_swung = not design.tune.is_swung)
+}
+
 // During a gesture, that's the thing to undo.
 pub fn undo() {
   if @pending is not none { return abandon_gesture() }

@@ -68,4 +68,10 @@ view Guide() {
     "ones are harmony. Each needs a hammer of its own, and harmony never costs the melody a note. "
     "Typing a letter replaces the whole beat, and Backspace empties it."
   </p>
+  <h3>"Swing"</h3>
+  <p>
+    "Swing makes the second and fourth beats of each bar late by a third of a beat, which gives a "
+    "tune a lilt. A bar lasts as long as before, so the robots have less time for the beats that "
+    "follow. A song wins no star while it's swung."
+  </p>
 }

@@ -5,7 +5,7 @@ import ../state/playback
 import ../state/workshop
 import ./help
 
-pub type Shortcut = play | rewind | back | forward | mute | undo | redo | help
+pub type Shortcut = play | rewind | back | forward | mute | swing | undo | redo | help
 
 pub const commands: List<Command<Shortcut>> = [
   Command { id: :play, label: "Play or pause", keys: "space" },
@@ -15,6 +15,7 @@ pub const commands: List<Command<Shortcut>> = [
   Command { id: :back, label: "Back a beat", keys: "," },
   Command { id: :forward, label: "Forward a beat", keys: "." },
   Command { id: :mute, label: "Mute", keys: "m" },
+  Command { id: :swing, label: "Swing", keys: "s" },
   Command { id: :undo, label: "Undo", keys: "mod+z" },
   Command { id: :redo, label: "Redo", keys: "mod+shift+z" },
   Command { id: :help, label: "Help", keys: "?" },
@@ -35,6 +36,7 @@ pub fn press(event: KeyEvent) {
     :back => skip(-1)
     :forward => skip(1)
     :mute => playback.toggle_mute()
+    :swing => if not event.repeat { workshop.toggle_swing() }
     :undo => workshop.undo()
     :redo => workshop.redo()
     :help => help.open()

@@ -1,4 +1,4 @@
-// The tempo, and how many robots, hammers and bars there are.
+// The tempo and swing, and how many robots, hammers and bars there are.
 import icons { Icon }
 import ../rules/floor { Equipment }
 import ../rules/tune { beats_per_minute, fastest_pace, most_beats, slowest_pace }
@@ -8,16 +8,19 @@ pub view Settings() {
   live tune = workshop.design.tune
 
   <div class="settings">
-    <Stepper
-      label="Tempo"
-      amount={beats_per_minute(@tune.pace)}
-      less="Slower"
-      more="Faster"
-      has_less={@tune.pace < slowest_pace}
-      has_more={@tune.pace > fastest_pace}
-      on.less={workshop.change(design => design.tune.pace += 1)}
-      on.more={workshop.change(design => design.tune.pace -= 1)}
-    />
+    <div class="timing">
+      <Stepper
+        label="Tempo"
+        amount={beats_per_minute(@tune.pace)}
+        less="Slower"
+        more="Faster"
+        has_less={@tune.pace < slowest_pace}
+        has_more={@tune.pace > fastest_pace}
+        on.less={workshop.change(design => design.tune.pace += 1)}
+        on.more={workshop.change(design => design.tune.pace -= 1)}
+      />
+      <SwingSwitch/>
+    </div>
     <EquipmentStepper label="Robots" singular="Robot" equipment={:robot}/>
     <Stepper
       label="Bars"
@@ -32,6 +35,20 @@ pub view Settings() {
     />
     <EquipmentStepper label="Hammers" singular="Hammer" equipment={:hammer}/>
   </div>
+}
+
+// Space plays wherever the focus is, so Enter works this, as it does a button.
+view SwingSwitch() {
+  <label class="swing">
+    <input
+      type="checkbox"
+      role="switch"
+      checked={workshop.design.tune.is_swung}
+      on.change={workshop.toggle_swing()}
+      on.keydown.enter={workshop.toggle_swing()}
+    />
+    <small>"Swing"</small>
+  </label>
 }
 
 view EquipmentStepper(label: Str, singular: Str, equipment: Equipment) {
