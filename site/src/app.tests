@@ -58,8 +58,10 @@ test "in a window of 1366 by 650, the floor, Play and all ten rows show without 
   set_time_limit(120s)
   tab = open_tab("/")
   tab.resize(1366, 650)
+  is_swung = each(false, true)
   for piece in Piece.all {
     tab.click(piece.title)
+    if is_swung { tab.click("Swing") }
     wait(1s)
     for target in [
       "#floor",

@@ -31,6 +31,26 @@ test "a better floor earns a lasting star, and another robot doesn't" {
   expect tab.count(css(".star")) == 1 and tab.count(css(".met")) == 0
 }
 
+test "swing takes away Challenge met! until it's turned off, but leaves the star" {
+  tab = open_tab("/")
+  drag(tab, (2, 0), (9, 0))
+  expect tab.has_text(css(".challenge"), "Challenge met!")
+  tab.click("Swing")
+  expect not tab.has_text(css(".challenge"), "Challenge met!") and tab.count(css(".star")) == 1
+  tab.click("Swing")
+  expect tab.has_text(css(".challenge"), "Challenge met!")
+}
+
+test "a swung song wins no star, though every note rings, and the page says why" {
+  tab = open_tab("/")
+  tab.click("Swing")
+  drag(tab, (2, 0), (9, 0))
+  expect tab.is_visible("Every note rings") and tab.count(css(".star, .met")) == 0
+  expect tab.has_text(css(".challenge"), "Swing has to be off.")
+  tab.click("Swing")
+  expect tab.count(css(".star")) == 1
+}
+
 // Opens the page with this floor and tempo as the draft of Ode to Joy.
 fn open_ode(floor: Str, pace: Int) -> BrowserTab {
   code = "{floor}-{Piece.ode.original().tune.letters()}-{pace}"

@@ -24,11 +24,14 @@ pub fn Piece.original(self) -> Design {
 
 // A song's challenge is to ring every note by a better floor plan alone.
 pub fn Piece.is_mastered_by(self, show: Show) -> Bool {
+  claim not (result and show.tune.is_swung)
+
   original = @original()
   @has_challenge()
     and show.clunk_count() == 0
     and show.tune.notes == original.tune.notes
     and show.tune.pace <= @pace
+    and not show.tune.is_swung
     and show.floor.count(:dock) <= original.floor.count(:dock)
     and show.floor.count(:hammer) <= original.floor.count(:hammer)
 }

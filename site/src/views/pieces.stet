@@ -34,6 +34,7 @@ pub view Challenge() {
       } else {
         terms = terms_of(workshop.piece.original())
         <b>"Challenge: "</b> "find a floor plan that rings the song {terms}."
+        if workshop.design.tune.is_swung { " Swing has to be off." }
       }
     </span>
   </p>
