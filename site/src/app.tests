@@ -1,5 +1,5 @@
-import test_tabs { css, open_blank_tab, open_tab, wait }
-import ./driver { is_at }
+import test_tabs { BrowserTab, css, open_blank_tab, open_tab, wait }
+import ./driver { is_at, studio }
 import ./rules/songbook { Piece }
 
 with test_tabs
@@ -33,6 +33,53 @@ test "the settings fit their panel, with a mouse or a touch screen" {
     box = tab.bounding_box(css(".swing"))
     expect box.x >= 0.0 and box.x + box.width <= F64(width)
   }
+}
+
+fn shows_whole_tab(tab: BrowserTab, title: Str) -> Bool {
+  (row, box) = (tab.bounding_box(css("nav")), tab.bounding_box(css("[role=tab]", showing: title)))
+  row.x - 0.5 <= box.x and box.x + box.width <= row.x + row.width + 0.5
+}
+
+test "on a phone, a link's tab and the Swing switch show, also after a reload" {
+  tab = open_blank_tab()
+  if each(false, true) { tab.add_touch_screen() }
+  tab.resize(390, 800)
+  if each(false, true) {
+    tab.visit("/")
+    expect shows_whole_tab(tab, "Ode to Joy") and not shows_whole_tab(tab, "Your tune")
+  }
+
+  tab.visit("/#{studio}-CGCGCGCG-6")
+  expect shows_whole_tab(tab, "Your tune")
+  tab.reload()
+  expect shows_whole_tab(tab, "Your tune")
+  box = tab.bounding_box("Swing")
+  expect box.x >= 0.0 and box.x + box.width <= 390.0 and not tab.overflows_horizontally(css("html"))
+}
+
+test "a link brings back a tab that was open but scrolled away" {
+  tab = open_tab("/")
+  tab.resize(390, 800)
+  tab.click("Your tune")
+  tab.scroll_by(css("[role=tablist]"), -400.0, 0.0)
+  wait(1s)
+  expect not shows_whole_tab(tab, "Your tune")
+  tab.visit("/#{studio}-CGCG-6")
+  expect shows_whole_tab(tab, "Your tune")
+}
+
+test "the open tab stays in view as the window narrows, and the page isn't scrolled for it" {
+  tab = open_tab("/")
+  tab.click("Your tune")
+  tab.resize(500, 400)
+  tab.scroll_by(css(".stage"), 0.0, 200.0)
+  wait(1s)
+  top = tab.bounding_box(css("nav")).y
+  tab.resize(390, 400)
+  expect shows_whole_tab(tab, "Your tune")
+  expect top < -100.0 and tab.bounding_box(css("nav")).y < -100.0
+  tab.fire_event("Ode to Joy", "click")
+  expect shows_whole_tab(tab, "Ode to Joy")
 }
 
 test "on a phone, a clunk scrolls into view before it's reached" {

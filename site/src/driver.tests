@@ -14,6 +14,7 @@ pub const two_errands =
 // The floor of a blank Your tune, and the same with G's shelf walled in.
 pub const studio =
   "xx.........xxx...D.E.F...xR..C.....G..R.....H.H.....R..A.....e..Rx...B.c.d...xxx.........xx"
+
 pub const walled_g =
   "xxGx.......xxx.x.D.E.F...xR..C........R.....H.H.....R..A.....e..Rx...B.c.d...xxx.........xx"
 
