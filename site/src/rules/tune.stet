@@ -52,6 +52,22 @@ pub fn Tune.tick_of(self, beat: Int) -> Int {
   lead_in + beat * @pace + delay
 }
 
+pub proof fn swing_moves_only_the_offbeats(tune: Tune, bar: Size) {
+  spec first = 4 * bar
+  claim every beat in first..first + 4 {
+    late = beat_tick(tune, beat) - straight_tick(tune.pace, beat)
+    if tune.is_swung and (beat == first + 1 or beat == first + 3) {
+      -1 <= 3 * late - tune.pace <= 1
+    } else {
+      late == 0
+    }
+  }
+
+  // Every bar lasts as long as before, and no beat catches up with the next.
+  claim beat_tick(tune, first + 4) - beat_tick(tune, first) == 4 * tune.pace
+  claim every beat in first..first + 4 { beat_tick(tune, beat) + 2 <= beat_tick(tune, beat + 1) }
+}
+
 // The latest beat that has been struck by this tick, which is negative during the lead-in.
 pub fn Tune.beat_at(self, tick: Int) -> Int {
   claim beat_tick(self, result) <= tick < beat_tick(self, result + 1)
