@@ -116,7 +116,9 @@ async function checkSlowly(tab, code) {
 const browser = await start(process.env.SITE ?? "site/tmp/site")
 try {
   const generated = (length, parts) => Array.from({ length }, (_, i) => crowdedDesign(i, parts))
-  for (const code of [...chordDesigns, ...generated(8, 4), ...generated(16, 1), ...knownDesigns]) {
+  const straight = [...chordDesigns, ...generated(8, 4), ...generated(16, 1), ...knownDesigns]
+  const swung = [...chordDesigns, ...knownDesigns].map(code => code + "s")
+  for (const code of [...straight, ...swung]) {
     const tab = await browser.openTab()
     await check(tab, code)
     await tab.close()

@@ -9,7 +9,10 @@ with test_tabs, Speaker = FakeSpeaker {}
 
 // Each is a few keys to press on the floor.
 const key_runs = ["enter right", "down enter", "right", "enter", "escape", "ctrl+z", "ctrl+shift+z"]
-const buttons = ["Slower", "Faster", "Add a robot", "Remove a hammer", "Canon", "Ode to Joy"]
+
+const buttons = [
+  "Slower", "Faster", "Add a robot", "Remove a hammer", "Canon", "Ode to Joy", "Swing",
+]
 
 fn meddle(tab: BrowserTab, other: BrowserTab, kind: Int, choice: Size) {
   match kind {
@@ -48,7 +51,8 @@ test "any change stops and rewinds the show, and what plays next is what's then 
     (beat, earlier) = (rng.below(12), heard())
     if tab.is_visible("Play") { tab.fire_event("Play", "click") }
     tab.fire_event(css("#ruler-{beat}"), "click")
-    wait(Duration.from_ms(design.tune.pace * 1000 / 6 + 260))
+    ticks = design.tune.tick_of(beat + 1) - design.tune.tick_of(beat)
+    wait(Duration.from_ms(ticks * 1000 / 6 + 260))
     expect heard() == earlier + sounds_of(cues[beat..beat + 2])
     expect design_in(tab) == design and tab.is_visible("Pause")
   }
