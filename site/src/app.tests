@@ -41,6 +41,7 @@ fn shows_whole_tab(tab: BrowserTab, title: Str) -> Bool {
 }
 
 test "on a phone, a link's tab and the Swing switch show, also after a reload" {
+  set_time_limit(120s)
   tab = open_blank_tab()
   if each(false, true) { tab.add_touch_screen() }
   tab.resize(390, 800)

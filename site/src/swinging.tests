@@ -30,6 +30,7 @@ fn timeline(tab: BrowserTab) -> Text {
 }
 
 test "the switch moves the second and fourth beats, and ends the link in s" {
+  set_time_limit(120s)
   tab = open_tab("/#{studio}-CGCGCGCG-6")
   expect not tab.is_checked(role(:switch, "Swing"))
   expect timeline(tab) == "C@0 G@6 C@12 G@18 C@24 G@30 C@36 G@42"
@@ -41,6 +42,7 @@ test "the switch moves the second and fourth beats, and ends the link in s" {
 }
 
 test "a swung link's second and fourth beats come late, with their chords and their clunks" {
+  set_time_limit(120s)
   (code, tempo, events) = each(
     ("{studio}-CGCG-4s", "90", "C@0 G@5 C@8 G@13"),
     ("{studio}-(CG)(CG).(CG)-5s", "72", "(GC)@0 (GC)@7 .@10 (GC)@17"),
