@@ -247,3 +247,44 @@ test "at most one generated design with chords in forty has a note that's too cr
   designs = List.filled_by(1000, seed => random_chords(u32(seed)))
   expect designs.count(it => plan(it.floor, it.tune).misses.values().has(Miss.crowded)) <= 25
 }
+
+// Each has a passage that takes all the harmony's steps.
+const hard_codes: List<Text> = [
+  "C.A.........x......x.....xD.B...x...H..............RE.c...x...H........x..H.R.F.G.d.e.H.RRx"
+    + "-(CD)C.CCCCC(CD)(FA)(Ec)(CA)(Ce)(FBe).(Fce)(ce)(CFe)(Be)(Ce)(CFc)(Fcd)(Gc)(CGA)(Cce)(Cd)"
+    + "(Fde)(CA)(EA)(CA)(EFA)(FA)(DGB)(Ad)(Gce)(Ge)(Ge)(Bc)(Be)(Ee)(DAe)(DGe)(ce).(Ac)(Be)(Ccd)"
+    + "(FGe)(de)(Bc)(DGe)(EA)(DB).(AB)(DG)(EF)(CD)CC(CD)C(FG)(CDE)-3",
+  "R..HHAR...x..H..DxB....xx...x.C.x...R.xR....xx..c.........x.e...xxG.xF.R.....dx....E.R.x..."
+    + "-.(CDE)CCCC..C(DEG)C(CE)(CEF)(EF)(CBc)(CBc)(EAd)(Fce)(Ccd)(DBc).(De)(DEd)(GB)(CDG)(FGA)"
+    + "(DG)(DEF)(DBc)(Ae)(CFd)(De)(FBe)(Ge)(Ce).(EFd).(CGe)(GAe)(DGA)(EF)(DEF)(DE)CC(CD)(CDE)"
+    + "(DEB)(EFA)(DGc)(EGc)(EGA).(CEF)(EFG)CCC(CDE)(DEF)(CE)(CEF).-12",
+  "R..HHAR...x..H..DxB....xx...x.C.x...R.xR....xx..c.........x.e...xxG.xF.R.....dx....E.R.x..."
+    + "-.(Cc)..(Ce)(EA)(EB)(DB)(FA)(CG)(EA)(CG).CCCCCC(CD)C(CD)C(CD)CCC(CD)(EA)(CA)..(CA)(GB)(FG)"
+    + "(EA)(CF)(DF)(CD).(EG)(EF)(CD)(GA)(CA)(Ac)(GB)(Cd)(Bd).(Gc)(Dd)(GB)(CE)(AB)(CE)(CD)CCCC(DE)"
+    + "(DF)(CD)-12",
+  "C.A.........x......x.....xD.B...x...H..............RE.c...x...H........x..H.R.F.G.d.e.H.RRx"
+    + "-EF..C(EF)CCCE(Ce)(EG)(DF)(CD).D.EG(DE)(CEF)(Bd)(DCE)(CE)(EA)(CE)(DGA)(CDE)(CD)(EFB)d."
+    + "(CFG)D(CE)(CF)(CDG)(de)(DF)(GB).(AB)(Cd)FF(DFGB)C.(DAB).(EB)B(Cc)(DGd)D.-3",
+]
+
+test "a hard passage doesn't cost the harmony of the whole tune" {
+  set_time_limit(120s)
+  (code, most_clunks) = each((hard_codes[0], 35), (hard_codes[1], 50))
+  planned = plan_for(code)
+  expect planned.show.melody_clunk_count() == 1
+  expect planned.show.clunk_count() <= most_clunks
+  expect not planned.misses.any((note, miss) => note.beat < 8 and miss == :crowded)
+}
+
+test "some harmony rings, though nearly any of it would cost the melody its last note" {
+  set_time_limit(120s)
+  show = plan_for(hard_codes[2]).show
+  expect show.melody_clunk_count() == 0
+  expect show.clunk_count() < 41
+}
+
+// The search has gone back to the third bar by then. With no harmony booked, there are 26 clunks.
+test "harmony is kept that had been fitted in and taken back when the steps ran out" {
+  set_time_limit(120s)
+  expect plan_for(hard_codes[3]).show.clunk_count() <= 17
+}
