@@ -1,5 +1,6 @@
 import ../rules/design { Design }
-import ../rules/samples { random_chords, with_swing }
+import ../rules/pitch { Pitch }
+import ../rules/samples { chord_after, random_chords, with_swing }
 import ../rules/show { Show }
 import ./dispatch { propose }
 import ./effort { harmony_steps, plenty }
@@ -38,6 +39,37 @@ test "on any floor, the melody is kept, every order is carried out and each clun
 test "that holds wherever the steps run out" (seed: u32, policy: Policy) {
   set_time_limit(120s)
   expect_melody_kept(random_chords(seed), policy, Int(seed % 5000))
+}
+
+// The melody is E′ on every beat. Once that's up, no harmony can harm it.
+fn under_a_drone(take design: Design) -> Design {
+  for edit chord in design.tune.notes {
+    chord = chord_after([Pitch.high_e] + chord.pitches.filter(pitch => pitch != :high_e))
+  }
+
+  design
+}
+
+test "wherever the steps run out, harmless harmony that was booked before then still rings" (
+  seed: u32,
+  policy: Policy,
+) {
+  set_time_limit(120s)
+  Design { floor, tune } = under_a_drone(random_chords(seed))
+  distances = Distances(floor)
+  alone = propose(floor, distances, tune.melody(), policy)
+  if not alone.misses.is_empty() { return }
+
+  most_steps = Int(seed % 5000)
+  proposal = harmonize(floor, distances, tune, policy, alone, most_steps)
+    else forgo_harmony(floor, distances, tune, alone)
+  show = Show(floor, tune, proposal.orders)
+  var spent = 0
+  for note, attempt in propose(floor, distances, tune, policy).attempts {
+    spent += attempt.steps + steps_per_note
+    if spent >= most_steps / 3 { break }
+    expect attempt.miss is not none or show.rings(note.beat, note.pitch)
+  }
 }
 
 test "no liberty is given up unless taking them all would lose a melody note" (

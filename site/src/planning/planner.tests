@@ -288,3 +288,32 @@ test "harmony is kept that had been fitted in and taken back when the steps ran 
   set_time_limit(120s)
   expect plan_for(hard_codes[3]).show.clunk_count() <= 17
 }
+
+// Seeds, and their clunks from when the planner kept nothing at its limit. These are all below
+// 20,000 whose steps run out altogether, and all the others below 2,000 with crowded harmony.
+const run_out: List<(u32, Int)> = [
+  (319, 77), (1920, 67), (2348, 30), (3662, 50), (4995, 53), (5974, 39), (6414, 50), (7745, 50),
+  (8941, 22), (9639, 62), (10220, 48), (11848, 70), (15378, 53), (17599, 97), (17793, 52),
+  (18875, 35),
+]
+
+const run_short: List<(u32, Int)> = [
+  (12, 49), (21, 108), (80, 30), (102, 25), (158, 41), (332, 73), (412, 23), (428, 1), (634, 29),
+  (651, 46), (685, 30), (780, 33), (827, 53), (964, 57), (970, 12), (973, 74), (1179, 8),
+  (1263, 97), (1312, 26), (1379, 43), (1579, 33), (1633, 43), (1770, 44), (1851, 68),
+]
+
+test "no design gains a clunk by keeping its harmony at the limit, and many lose some" {
+  set_time_limit(120s)
+  (designs, least_mended) = each((run_out, 10), (run_short, 5))
+  var mended = 0
+  for (seed, before) in designs {
+    Design { floor, tune } = random_chords(seed)
+    planned = plan(floor, tune)
+    expect planned.misses.keys() == planned.show.clunks()
+    expect planned.show.clunk_count() <= before
+    if planned.show.clunk_count() < before { mended += 1 }
+  }
+
+  expect mended >= least_mended
+}
