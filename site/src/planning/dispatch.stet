@@ -26,7 +26,7 @@ pub table Miss | excuse: Str {
 }
 
 // How the search for a note went at the time, though a later booking may mend a miss.
-pub data Attempt { miss: Miss?, steps: Int }
+pub data Attempt { miss: Miss?, steps: Int, hammer: Int? }
 
 // `attempts` is kept only for a melody, which its harmony is then planned around.
 pub data Proposal {
@@ -86,7 +86,11 @@ pub fn Bookings.new(floor: Floor, distances: Distances) -> Bookings {
 
 pub fn Bookings.orders(self) -> List<List<Order>> { @routes.map(route => route.orders) }
 
-pub fn Bookings.is_up(self, pitch: Pitch) -> Bool { @hammers.any(hammer => hammer.chime == pitch) }
+pub fn Bookings.is_up(self, pitch: Pitch) -> Bool { @hammer_with(pitch) is not none }
+
+fn Bookings.hammer_with(self, pitch: Pitch) -> Int? {
+  @hammers.find_where(hammer => hammer.chime == pitch)
+}
 
 pub fn Bookings.choices(self, policy: Policy, ahead: [Note]) -> List<Int> {
   policy.choices(ahead, @hammers.map(hammer => hammer.chime))
@@ -97,13 +101,13 @@ pub fn Bookings.provide(edit self, tune: Tune, note: Note, choices: [Int], steps
   @effort = Effort(steps)
   miss = @search_for(tune, note, choices) catch OutOfSteps(_) { Miss.crowded }
   if miss is some(reason) { @misses[note] = reason }
-  Attempt { miss, steps: steps - @effort.steps_left }
+  Attempt { miss, steps: steps - @effort.steps_left, hammer: @hammer_with(note.pitch) }
 }
 
 // If this runs out of steps it has booked nothing, and can't tell whether any other reason is true.
 fn Bookings.search_for(edit self, tune: Tune, note: Note, choices: [Int]) -> Miss? {
   (pitch, due) = (note.pitch, tune.tick_of(note.beat))
-  if @hammers.find_where(hammer => hammer.chime == pitch) is some(hammer) {
+  if @hammer_with(pitch) is some(hammer) {
     @hammers[hammer].hold(pitch, due)
     return none
   }

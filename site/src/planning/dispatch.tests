@@ -28,7 +28,7 @@ fn checked_misses(design: Design, policy: Policy) -> List<Miss> {
   reported = propose(floor, distances, tune, policy).misses
   var bookings = Bookings(floor, distances), spent = 0
   for note in tune.in_order() {
-    Attempt { miss, steps } =
+    Attempt { miss, steps, .. } =
       bookings.provide_by(tune, note, policy, steps: melody_steps(note.beat) - spent)
     spent += steps
     if miss == :crowded {

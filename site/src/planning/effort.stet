@@ -12,6 +12,9 @@ pub fn melody_steps(beat: Int) -> Int { first_steps + (beat + 1) * steps_per_bea
 // A tune with chords is then planned once more, in at most this many steps.
 pub const harmony_steps = 60_000
 
+// If they run short, it gets this many more to finish the melody after the harmony that did fit.
+pub const salvage_steps = 40_000
+
 pub data OutOfSteps {}
 
 pub type Effort { pub readonly steps_left: Int }

@@ -4,11 +4,14 @@
 // books harmony, and it chooses a melody note's hammer with the harmony in mind. When that loses a
 // melody note, it goes back to the liberty that's to blame, and carries on without it. With no
 // liberties at all, it would repeat the melody's own plan.
+//
+// If the steps run short, it also proposes to keep the harmony of an opening that it had already
+// booked, and to play just the melody from there on.
 import ../rules/floor { Floor }
 import ../rules/tune { Note, Tune }
 import ./dispatch { Attempt, Bookings, Miss, Proposal }
 import ./distances { Distances }
-import ./effort { OutOfSteps }
+import ./effort { OutOfSteps, salvage_steps }
 import ./policy { Policy }
 
 // A note's search may take this many steps more than it did in the melody's own plan.
@@ -19,6 +22,9 @@ const steps_per_note = 10
 
 // The bookings just before a liberty was taken with the note numbered `at`.
 type Liberty { at: Int, before: Bookings }
+
+// The bookings for the notes before the one numbered `next`.
+type Opening { next: Int, bookings: Bookings }
 
 type Arranger {
   tune: Tune,
@@ -33,7 +39,8 @@ type Arranger {
   reached: Int = 0,
 }
 
-// `alone` is the policy's proposal for the melody. This returns none if the steps run out.
+// `alone` is the policy's proposal for the melody. This returns one proposal for the whole tune,
+// and then a salvaged one if there is one. Only their shows can tell which has fewer clunks.
 pub fn harmonize(
   floor: Floor,
   distances: Distances,
@@ -41,26 +48,36 @@ pub fn harmonize(
   policy: Policy,
   alone: Proposal,
   most_steps: Int,
-) -> Proposal? {
+) -> List<Proposal> {
   (notes, melody) = (tune.in_order(), tune.melody().in_order())
   var arranger = Arranger { tune, notes, melody, policy, alone, most_steps }
-  bookings = arranger.arrange(Bookings(floor, distances)) catch OutOfSteps(_) { return none }
-  Proposal { orders: bookings.orders(), misses: bookings.misses }
+  var openings = List<Opening>()
+  whole = arranger.arrange(Bookings(floor, distances), edit openings) catch OutOfSteps(_) {
+    forgo_harmony(floor, distances, tune, alone)
+  }
+
+  ran_short = whole.misses.any((note, miss) => miss == :crowded and not tune.is_melody(note))
+  if not ran_short { return [whole] }
+  if arranger.salvage(openings) is some(salvaged) { [whole, salvaged] } else { [whole] }
 }
 
 // The melody's own orders, with all the harmony given up.
 pub fn forgo_harmony(floor: Floor, distances: Distances, tune: Tune, alone: Proposal) -> Proposal {
-  bookings = Bookings(floor, distances)
-  var misses = alone.misses
+  var bookings = Bookings(floor, distances)
+  bookings.misses = alone.misses
   for note in tune.in_order() {
-    if tune.is_melody(note) { continue }
-    misses[note] = if bookings.is_walled_off(note.pitch) { :walled_off } else { :crowded }
+    if not tune.is_melody(note) { give_up(edit bookings, note) }
   }
 
-  Proposal { orders: alone.orders, misses }
+  Proposal { orders: alone.orders, misses: bookings.misses }
 }
 
-fn Arranger.arrange(edit self, take bookings: Bookings) -> Bookings {
+fn give_up(edit bookings: Bookings, note: Note) {
+  bookings.misses[note] = if bookings.is_walled_off(note.pitch) { :walled_off } else { :crowded }
+}
+
+// It adds to `openings` each time that it fits a harmony note in, even if it later takes that back.
+fn Arranger.arrange(edit self, take bookings: Bookings, edit openings: List<Opening>) -> Proposal {
   var liberties = List<Liberty>(), at = 0
   while at < @notes.size {
     @reached = max(@reached, at + 1)
@@ -68,16 +85,22 @@ fn Arranger.arrange(edit self, take bookings: Bookings) -> Bookings {
     if @has_lost_melody(bookings, at) {
       blamed = @blame(liberties, at)
       at = liberties[blamed].at
-      bookings = liberties[blamed].before
+      bookings = copy liberties[blamed].before
       liberties.truncate(blamed)
       @book_plainly(edit bookings, at)
       if not @tune.is_melody(@notes[at]) { bookings.misses[@notes[at]] = :gave_way }
+    } else if @is_booked_harmony(bookings, @notes[at]) {
+      openings.push(Opening { next: at + 1, bookings: copy bookings })
     }
 
     at += 1
   }
 
-  bookings
+  Proposal { orders: bookings.orders(), misses: bookings.misses }
+}
+
+fn Arranger.is_booked_harmony(self, bookings: Bookings, note: Note) -> Bool {
+  not @tune.is_melody(note) and not bookings.misses.has(note)
 }
 
 // Books a note as best suits the whole tune, and returns the liberty that it took, if any.
@@ -174,4 +197,49 @@ fn Arranger.can_save_melody(edit self, from: Liberty, last: Int) -> Bool {
   }
 
   true
+}
+
+// Looks for the opening with the most harmony after which the melody can be finished. One may fail
+// where those on both sides of it succeed, so halving wouldn't find it.
+fn Arranger.salvage(edit self, take openings: List<Opening>) -> Proposal? {
+  @most_steps = @spent + salvage_steps
+  openings.sort_by(it => (@harmony_in(it), -it.next))
+
+  // The first is closest to the melody's own plan, so it's tried while there are sure to be steps.
+  least = @finish(try openings.first()) catch OutOfSteps(_) { return none }
+  var at = openings.size - 1
+  while at > 0 {
+    (spent_before, steps_left) = (@spent, @most_steps - @spent)
+    finished = @finish(openings[at]) catch OutOfSteps(_) { break }
+    if finished is not none { return finished }
+
+    // It passes over as large a share of the openings as that one took of the steps.
+    at -= 1 + at * (@spent - spent_before) / steps_left
+  }
+
+  least
+}
+
+fn Arranger.harmony_in(self, opening: Opening) -> Int {
+  @notes[..opening.next].count(note => @is_booked_harmony(opening.bookings, note))
+}
+
+// Books the rest of the melody and gives up the rest of the harmony, or returns none if a melody
+// note is lost. Each tries the hammer that it has in the melody's own plan first, to rejoin that.
+fn Arranger.finish(edit self, opening: Opening) -> Proposal? {
+  var bookings = copy opening.bookings
+  for at in opening.next..@notes.size {
+    note = @notes[at]
+    if @tune.is_melody(note) {
+      own = @attempt_at(note).hammer
+      choices = @plain_choices(bookings, note).sorted_by(hammer => hammer != own)
+      _ = @provide(edit bookings, note, choices, @steps_for_melody(note))
+    } else {
+      give_up(edit bookings, note)
+    }
+
+    if @has_lost_melody(bookings, at) { return none }
+  }
+
+  Proposal { orders: bookings.orders(), misses: bookings.misses }
 }

@@ -11,8 +11,13 @@ fn expect_melody_kept(design: Design, policy: Policy, most_steps: Int) {
   Design { floor, tune } = design
   distances = Distances(floor)
   alone = propose(floor, distances, tune.melody(), policy)
-  proposal = harmonize(floor, distances, tune, policy, alone, most_steps)
-    else forgo_harmony(floor, distances, tune, alone)
+  for proposal in harmonize(floor, distances, tune, policy, alone, most_steps) {
+    expect_true_to_its_word(design, alone, proposal)
+  }
+}
+
+fn expect_true_to_its_word(design: Design, alone: Proposal, proposal: Proposal) {
+  Design { floor, tune } = design
   show = Show(floor, tune, proposal.orders)
   for note in show.clunks() {
     expect alone.misses.has(note) or not tune.is_melody(note)
@@ -61,9 +66,8 @@ test "wherever the steps run out, harmless harmony that was booked before then s
   if not alone.misses.is_empty() { return }
 
   most_steps = Int(seed % 5000)
-  proposal = harmonize(floor, distances, tune, policy, alone, most_steps)
-    else forgo_harmony(floor, distances, tune, alone)
-  show = Show(floor, tune, proposal.orders)
+  proposals = harmonize(floor, distances, tune, policy, alone, most_steps)
+  show = Show(floor, tune, proposals[proposals.size - 1].orders)
   var spent = 0
   for note, attempt in propose(floor, distances, tune, policy).attempts {
     spent += attempt.steps + steps_per_note
@@ -89,7 +93,8 @@ test "no liberty is given up unless taking them all would lose a melody note" (
   })
 
   if is_easy and is_harmless {
-    expect harmonize(floor, distances, tune, policy, alone, plenty)?.orders == greedy.orders
+    expect harmonize(floor, distances, tune, policy, alone, plenty).map(it => it.orders)
+      == [greedy.orders]
   }
 }
 
@@ -101,7 +106,7 @@ test "a melody note that's missed and later mended is kept, and doesn't cost the
   expect alone.attempts.any(
     (note, it) => note.beat == 23 and it.miss is not none and not alone.misses.has(note)
   )
-  full = harmonize(floor, distances, tune, :keep_soonest, alone, harmony_steps)
+  [full] = harmonize(floor, distances, tune, :keep_soonest, alone, harmony_steps)
     else panic("it has the steps")
   earlier = tune.in_order().filter(note => note.beat < 23 and not tune.is_melody(note))
   expect earlier.count(note => not full.misses.has(note)) == 14

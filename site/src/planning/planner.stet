@@ -28,11 +28,10 @@ pub fn plan(floor: Floor, tune: Tune) -> Plan {
     return Plan { show: alone.show, misses: alone.proposal.misses }
   }
 
-  if harmonize(floor, distances, tune, alone.policy, alone.proposal, harmony_steps)
-      is some(proposal) {
-    full = plan_of(Show(floor, tune, proposal.orders), proposal.misses)
-    if full.show.rings_all_of(alone.show) { return full }
-  }
+  plans = harmonize(floor, distances, tune, alone.policy, alone.proposal, harmony_steps)
+    .map(proposal => plan_of(Show(floor, tune, proposal.orders), proposal.misses))
+    .into_filtered(full => full.show.rings_all_of(alone.show))
+  if plans.min_by(full => full.show.clunk_count()) is some(best) { return best }
 
   plan_of(alone.show.with_tune(tune), forgo_harmony(floor, distances, tune, alone.proposal).misses)
 }

@@ -163,9 +163,12 @@ test "a tune without chords has the link and the show that it had before there w
 
 test "a tune with chords has the link and the show that it had before there was swing" {
   set_time_limit(120s)
-  designs = [Piece.jingle.original()][..] + List.filled_by(300, seed => random_chords(u32(seed)))
+
+  // The one that's left out reaches the limit, and has harmony salvaged.
+  seeds = List.filled_by(300, seed => u32(seed)).filter(seed => seed != 80)
+  designs = [Piece.jingle.original()][..] + seeds.map(random_chords)
   expect codec.hex(sha256.sha256(designs.map(transcript_of).join("\n")))
-    == "2295a672e520979c230b66f65f8d59cde0ca0e740a7e07e502dc032c48b4a825"
+    == "92ed1f4f2266adf85a939e2eac374a61786b26249ed501dd0569a6b725972288"
 }
 
 fn plan_for(code: Str) -> Plan {
@@ -233,8 +236,8 @@ test "a note that would spoil the last bar gives way, and the harmony between th
   expect planned.misses.values() == [Miss.gave_way]
 }
 
-test "if the harmony's steps run out, the melody keeps its own plan and the rest is too crowded" {
-  Design { floor, tune } = random_chords(319)
+test "if no harmony can be salvaged, the melody keeps its own plan and the rest is too crowded" {
+  Design { floor, tune } = random_chords(11848)
   planned = plan(floor, tune)
   expect planned.show.scenes == plan(floor, tune.melody()).show.scenes
   harmony = planned.show.clunks().filter(note => not tune.is_melody(note))
