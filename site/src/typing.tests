@@ -1,3 +1,4 @@
+import random
 import test_tabs { BrowserTab, css, open_tab, wait }
 import ./driver { FakeSpeaker, design_in, heard, score, studio }
 import ./sound/speaker { Speaker }
@@ -50,4 +51,70 @@ test "a refused letter leaves the show playing" {
   wait(200ms)
   tab.press("e")
   expect tab.is_visible(refusal) and tab.is_visible("Pause")
+}
+
+// A plain model of typing. `just_typed` is the beat of a letter that nothing has come after.
+type Typist { beats: List<Text>, focus: Int, just_typed: Int? = none }
+
+fn Typist.write(edit self, letter: Str) {
+  beat = @just_typed.map(it => it + 1) else @focus
+  if beat == 64 { return }
+  if beat == @beats.size { @beats.grow_by(4, ".") }
+  @beats[beat] = letter.upper_ascii()
+  @just_typed = beat
+  @focus = min(beat + 1, @beats.size - 1)
+}
+
+// Things to do between two letters. None of them leaves the notes or the focused beat different.
+table Aside     | ends_typing: Bool {
+  nothing       | false
+  mute          | false
+  step          | false
+  help          | false
+  arrow         | true
+  click         | true
+  swing_twice   | true
+  undo_and_redo | true
+  another_piece | true
+  another_tab   | true
+}
+
+fn Aside.carry_out(self, tab: BrowserTab, other: BrowserTab, focus: Int) {
+  match self {
+    :nothing => {}
+    :mute => tab.press("m")
+    :step => tab.press(",")
+    :help => for key in ["?", "escape"] { tab.press(key) }
+    :arrow => tab.press("up")
+    :click => tab.click(css("#ruler-{focus}"))
+    :swing_twice => type_letters(tab, "ss")
+    :undo_and_redo => for key in ["ctrl+z", "ctrl+shift+z"] { tab.press(key) }
+    :another_piece => {
+      for title in ["Canon", "Your tune"] { tab.press_in(title, "enter") }
+      tab.focus(css("#cell-{focus}-c"))
+    }
+    :another_tab => other.click("Swing")
+  }
+}
+
+test "whatever comes between two letters, they go where a plain model puts them" {
+  set_time_limit(120s)
+  size = each(4, 64)
+  var typist = Typist { beats: List.filled(size, "."), focus: size - 1 }, rng = random.new(1)
+  (tab, other) = (open_tab("/#{studio}-{".".repeat(size)}-6"), open_tab("/"))
+  tab.focus(css("#cell-{size - 1}-c"))
+  var asides = Aside.all[..] + Aside.all
+  rng.shuffle(edit asides)
+  for aside in asides {
+    aside.carry_out(tab, other, typist.focus)
+    if aside.ends_typing { typist.just_typed = none }
+    for _ in 0..=rng.below(4) {
+      letter = ["a", "b", "c", "d", "e", "f", "g"][rng.below(7)]
+      tab.press(letter)
+      typist.write(letter)
+
+      // Copying a link would be a click.
+      expect (tab.stored(:local, "workshop") else "").contains("-{typist.beats.join("")}-")
+    }
+  }
 }
