@@ -86,7 +86,12 @@ fn Aside.carry_out(self, tab: BrowserTab, other: BrowserTab, focus: Int) {
     :step => tab.press(",")
     :help => for key in ["?", "escape"] { tab.press(key) }
     :arrow => tab.press("up")
-    :click => tab.click(css("#ruler-{focus}"))
+    :click => {
+      // Refusals may cover the end of the score, and they stay while the pointer is on them.
+      tab.hover("Mute")
+      wait(6s)
+      tab.click(css("#ruler-{focus}"))
+    }
     :swing_twice => type_letters(tab, "ss")
     :undo_and_redo => for key in ["ctrl+z", "ctrl+shift+z"] { tab.press(key) }
     :another_piece => {

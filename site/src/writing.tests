@@ -28,7 +28,7 @@ test "a tune can be typed, and the cursor stays on the grid" {
   for _ in 0..7 { tab.click("Remove the last bar") }
   for _ in 0..8 { tab.click("Slower") }
   tab.focus("C in bar 1, beat 1")
-  for key in ["left", "down", "g", "shift+c", "a", "b", "c"] { tab.press(key) }
+  for key in ["left", "down", "g", "shift+c", "a", "b", "right", "c"] { tab.press(key) }
   expect score(tab) == "GC′AC"
   for key in ["left", "backspace", "left", "up", "enter"] { tab.press(key) }
   expect score(tab) == "G(C′D).C"

@@ -114,6 +114,28 @@ pub fn Tune.add_bar(edit self) {
   if @notes.size < most_beats { @notes.grow_by(beats_per_bar, rest) }
 }
 
+// This tune with a typed note in place of a whole beat. The beat after the last begins a new bar, or
+// gives none if there's no room for one.
+pub fn Tune.with_typed(self, beat: Int, pitch: Pitch) -> Tune? {
+  require 0 <= beat <= @notes.size
+  claim (result is none) == (beat == 64)
+  claim if result is some(tune) {
+    tune.notes.size == @notes.size + (if beat == @notes.size { 4 } else { 0 })
+      and every other: Pitch { tune.notes[beat].has(other) == (other == pitch) }
+  }
+
+  // No other note is lost.
+  claim if result is some(tune) {
+    every other, chord in @notes { other == beat or tune.notes[other] == chord }
+  }
+
+  if beat == most_beats { return none }
+  var tune = self
+  if beat == @notes.size { tune.add_bar() }
+  tune.notes[beat] = Chord(pitch)
+  tune
+}
+
 pub fn Tune.remove_bar(edit self) {
   if @notes.size > beats_per_bar { @notes.truncate(@notes.size - beats_per_bar) }
 }

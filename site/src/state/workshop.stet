@@ -4,6 +4,7 @@ import storage
 import extra/undo as versions
 import ../planning/planner
 import ../rules/design { Design }
+import ../rules/pitch { Pitch }
 import ../rules/session { Session }
 import ../rules/songbook { Piece }
 import ../rules/stays { stays_in }
@@ -74,6 +75,18 @@ pub fn change(make_change: fn(edit Design)) {
 
   keep(next)
 }
+
+// Returns the beat that the note was written on, or none if the tune has no room for it.
+pub fn type_note(focused_beat: Int, pitch: Pitch) -> Int? {
+  beat = if @session.has_typed_to_end { @design.tune.notes.size } else { focused_beat }
+  tune = try @design.tune.with_typed(beat, pitch)
+  change(design => design.tune = copy tune)
+  @session.set_typed_to_end(beat == tune.notes.size - 1)
+  beat
+}
+
+// The next letter then replaces the beat that has the focus, as it does after any other change.
+pub fn stop_typing() { @session.set_typed_to_end(false) }
 
 // Its key can be pressed during a gesture, which is then a step of its own.
 pub fn toggle_swing() {

@@ -59,8 +59,9 @@ view Guide() {
   </p>
   <h3>"The score"</h3>
   <p>
-    "Click to write or erase a note, or type A to G, with Shift for the high ones. Click the ruler "
-    "to see the warehouse on that beat. The lanes below show what hangs at each hammer."
+    "Click to write or erase a note, or type A to G, with Shift for the high ones. Typing past the "
+    "end adds a bar. Click the ruler to see the warehouse on that beat. The lanes below show what "
+    "hangs at each hammer."
   </p>
   <h3>"Chords"</h3>
   <p>

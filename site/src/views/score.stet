@@ -123,14 +123,19 @@ fn press(event: KeyEvent) {
     "ArrowUp" => visit(beat, Int(pitch) + 1)
     "ArrowDown" => visit(beat, Int(pitch) - 1)
     "Backspace" | "Delete" => write(beat, rest)
-    else => {
-      typed = pitch_typed(event) else return
-      write(beat, Chord(typed))
-      visit(beat + 1, Int(typed))
-    }
+    else => type_note(pitch_typed(event) else return)
   }
 
   event.prevent_default()
+}
+
+fn type_note(pitch: Pitch) {
+  if workshop.type_note(@cursor.0, pitch) is some(beat) {
+    playback.audition(beat)
+    visit(beat + 1, Int(pitch))
+  } else {
+    toasts.show("A tune has at most 16 bars", kind: :warning)
+  }
 }
 
 // Where two chimes have the same letter, Shift picks the higher.
