@@ -53,6 +53,8 @@ export async function start(site) {
     await command("Page.enable")
     return {
       slowBy: rate => command("Emulation.setCPUThrottlingRate", { rate }),
+      hide: () => send("Target.createTarget", { url: "about:blank", ...context }),
+      show: () => send("Target.activateTarget", target),
       close: () => send("Target.disposeBrowserContext", context),
       load: () => Promise.all([
         next("Page.loadEventFired"),
