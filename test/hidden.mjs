@@ -33,6 +33,36 @@ function install() {
   }
 }
 
+// This runs in the page too. It acts out being hidden for an hour during some of the page's timers.
+// Such a timer may go off during that hour, or be frozen until it's over.
+function hideAtRandom(seed) {
+  const below = limit => (seed = (seed * 48271 + 11) % 2147483647) % limit
+  const [setTimer, now] = [setTimeout, performance.now.bind(performance)]
+  let isHidden = false
+  async function setHidden(hidden) {
+    isHidden = hidden
+    document.dispatchEvent(new Event("visibilitychange", { bubbles: true }))
+    await new Promise(resolve => setTimer(resolve))
+  }
+
+  window.hoursHidden = 0
+  performance.now = () => now() + hoursHidden * 3_600_000
+  Object.defineProperties(document, {
+    hidden: { get: () => isHidden },
+    visibilityState: { get: () => isHidden ? "hidden" : "visible" },
+  })
+  window.setTimeout = (goOff, ms) => setTimer(async () => {
+    if (isHidden || below(10) > 0) return goOff()
+    const isFrozen = below(2) === 0
+    await setHidden(true)
+    hoursHidden += 1
+    if (!isFrozen) goOff()
+    await new Promise(resolve => setTimer(resolve))
+    await setHidden(false)
+    if (isFrozen) goOff()
+  }, ms)
+}
+
 const bestHint = "Make the marked move no clunks left"
 const browser = await start(process.env.SITE ?? "site/tmp/site")
 
@@ -44,6 +74,14 @@ async function openWithTwoClunks() {
 }
 
 try {
+  for (const seed of [1, 2, 3]) {
+    const tab = await openWithTwoClunks()
+    await tab.run(`(${hideAtRandom})(${seed}); player.pressHint()`)
+    assert.equal(await tab.run("player.hint()"), bestHint)
+    assert(await tab.run("hoursHidden") > 0)
+    await tab.close()
+  }
+
   for (const delay of [0, 500]) {
     const tab = await openWithTwoClunks()
     await tab.run("player.pressHint()")
