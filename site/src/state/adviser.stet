@@ -1,12 +1,23 @@
 // Tries out remedies in the background, since planning them all at once would hold up the page.
+import tab
 import ../planning/advice { Advice, Remedy, moves_to_try, remedy_groups, try_out }
 import ../rules/design { Design }
 import ./playback
 import ./workshop
 
 // No more remedies are tried after this long, so that a hint comes within ten seconds. Time for
-// which the show plays doesn't count.
+// which the show plays or the page is hidden doesn't count.
 const patience = 8s
+
+// When the page last came to the front. A browser may freeze it while it's hidden, so a short sleep
+// can span a whole absence.
+var shown_at = Clock.monotonic()
+
+task note_showing {
+  run while tab.visible
+
+  @shown_at = Clock.monotonic()
+}
 
 // Advice is shown only for the design that it was worked out for.
 var advised: Design? = none
@@ -72,13 +83,13 @@ fn best_of(remedies: [Remedy]) -> Advice? {
     await sleep(1ms)
 
     // The prover doesn't learn from `await until`, so the loop tests it again.
-    while playback.is_playing {
-      await until not playback.is_playing
+    while playback.is_playing or not tab.visible {
+      await until tab.visible and not playback.is_playing
       began = Clock.monotonic()
     }
 
     tried = try_remedy(remedy)
-    time_left -= Clock.monotonic() - began
+    time_left -= Clock.monotonic() - max(began, @shown_at)
     if tried.clunks_left < fewest and tried.melody_clunks_left <= melody_clunks {
       fewest = tried.clunks_left
       best = tried
