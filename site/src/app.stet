@@ -34,7 +34,12 @@ claim never uses advice.try_out except [adviser.try_remedy]
 claim never uses adviser.try_remedy except [adviser.best_of]
 
 view Page() {
-  <div class="app dark" role="presentation" on.keydown={keys.press(event)} on.click={workshop.stop_typing()}>
+  <div
+    class="app dark"
+    role="presentation"
+    on.keydown={keys.press(event)}
+    on.click={workshop.stop_typing()}
+  >
     <header>
       <h1>"Chimes " <i>"from the"</i> " Warehouse"</h1>
       <nav><PieceTabs/></nav>

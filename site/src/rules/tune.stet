@@ -114,8 +114,8 @@ pub fn Tune.add_bar(edit self) {
   if @notes.size < most_beats { @notes.grow_by(beats_per_bar, rest) }
 }
 
-// This tune with a typed note in place of a whole beat. The beat after the last begins a new bar, or
-// gives none if there's no room for one.
+// This tune with a typed note in place of a whole beat. The beat after the last begins a new bar,
+// or gives none if there's no room for one.
 pub fn Tune.with_typed(self, beat: Int, pitch: Pitch) -> Tune? {
   require 0 <= beat <= @notes.size
   claim (result is none) == (beat == 64)
