@@ -1,0 +1,55 @@
+import test_tabs { BrowserTab, css, open_blank_tab, wait }
+import ./driver { is_at }
+
+with test_tabs
+
+fn open_window(width: Int, height: Int, has_touch: Bool = true) -> BrowserTab {
+  tab = open_blank_tab()
+  if has_touch { tab.add_touch_screen() }
+  tab.resize(width, height)
+  tab.visit("/")
+  tab
+}
+
+// The finger starts 39 pixels in from the window's left edge, and 160 down.
+fn swipe(tab: BrowserTab, distance: F64) {
+  page = css("body")
+  y = 160.0 - tab.bounding_box(page).y
+  tab.finger_down(page, 39.0, y)
+  tab.finger_move(page, 39.0, y + distance)
+  tab.finger_up()
+  wait(1s)
+}
+
+fn can_swipe_to(tab: BrowserTab, target: Str, window_height: Int) -> Bool {
+  for _ in 0..15 {
+    box = tab.bounding_box(target)
+    if 0.0 <= box.y <= F64(window_height) - box.height { return true }
+    swipe(tab, if box.y < 0.0 { 120.0 } else { -120.0 })
+  }
+
+  false
+}
+
+test "on a phone that's held sideways, swipes get away from the floor and leave it alone" {
+  set_time_limit(120s)
+  (width, height) = each((800, 360), (740, 360), (667, 375), (568, 320))
+  tab = open_window(width, height)
+  tab.scroll_by(css("h1"), 0.0, 150.0)
+  wait(1s)
+  for target in ["Undo", "Play", "C in bar 1, beat 1", "Undo"] {
+    expect can_swipe_to(tab, target, height)
+  }
+
+  expect tab.is_visible("3 clunks") and tab.is_disabled("Undo")
+  floor = css("#floor")
+  tab.finger_down(floor, 46.0, 166.0)
+  tab.finger_move(floor, 166.0, 106.0)
+  tab.finger_up()
+  expect is_at(tab, ".robot", 2, 1)
+
+  tab.finger_down(floor, 406.0, 106.0)
+  tab.finger_move(floor, 406.0, 226.0)
+  tab.finger_up()
+  expect [1, 2, 3].all(row => is_at(tab, ".crate", 6, row))
+}
