@@ -53,6 +53,9 @@ export async function start(site) {
     await command("Page.enable")
     return {
       slowBy: rate => command("Emulation.setCPUThrottlingRate", { rate }),
+      addTouchScreen: () => command("Emulation.setTouchEmulationEnabled", { enabled: true }),
+      resize: (width, height, mobile) =>
+        command("Emulation.setDeviceMetricsOverride", { width, height, mobile, deviceScaleFactor: 1 }),
       hide: () => send("Target.createTarget", { url: "about:blank", ...context }),
       show: () => send("Target.activateTarget", target),
       close: () => send("Target.disposeBrowserContext", context),
