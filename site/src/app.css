@@ -16,6 +16,10 @@ aside { display: flex; flex-direction: column; gap: 10px }
 .tune { grid-column: 1 / -1; padding: 4px 12px 8px 6px }
 .report { display: flex; flex: 1; flex-direction: column; gap: 6px; outline: none }
 
+/* A swipe on the floor draws on it. So it's 96 px shorter than the window, and at least half of that
+   is always left above or below it, to scroll by. */
+.stage { --floor-width: calc((100svh - 96px) * 1.8) }
+
 /* In a short, wide window the panels stand side by side, so that all of the score's rows show. */
 @media (min-width: 1200px) and (max-height: 760px) {
   .app { max-width: 1480px; padding-bottom: 4px }

@@ -1,7 +1,7 @@
 svg {
   display: block;
   width: 100%;
-  max-width: var(--floor-width, none);
+  max-width: var(--floor-width);
   margin-inline: auto;
   overflow: visible;
   border-radius: var(--panel-radius);
