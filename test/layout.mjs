@@ -3,13 +3,12 @@
 import assert from "node:assert/strict"
 import { start } from "../slow/chromium.mjs"
 
-const widths = [320, 390, 480, 568, 667, 800, 821, 900, 1024, 1081, 1100, 1120, 1200, 1366, 1920]
+const widths = [320, 390, 480, 568, 667, 800, 821, 900, 1024, 1081, 1140, 1160, 1200, 1366, 1920]
 const heights = [320, 375, 450, 650, 768, 1194]
 
 // This runs in the page. A strip runs right across the window, or right down it, clear of anything
 // that keeps a swipe for itself. It returns the widest strip, at the worst scroll position.
-async function narrowestStrip() {
-  while (!document.getElementById("floor")) await new Promise(requestAnimationFrame)
+function narrowestStrip() {
   const traps = [...document.querySelectorAll("*")]
     .filter(element => !/auto|manipulation|pan-y/.test(getComputedStyle(element).touchAction))
 
@@ -37,22 +36,107 @@ async function narrowestStrip() {
   return narrowest
 }
 
-const browser = await start(process.env.SITE ?? "site/tmp/site")
+// This runs in the page too.
+function install() {
+  const find = selector => document.querySelector(selector)
+  const all = selector => [...document.querySelectorAll(selector)]
+  Object.assign(window, {
+    async see(selector) {
+      const began = performance.now()
+      do {
+        await new Promise(requestAnimationFrame)
+        if (performance.now() - began > 20_000) throw Error(`there's no ${selector}`)
+      } while (!find(selector))
+    },
+    async click(...selectors) {
+      for (const selector of selectors) await see(selector).then(() => find(selector).click())
+    },
+    async openPiece(title) {
+      all("[role=tab]").find(tab => tab.textContent === title).click()
+    },
+    async type(letters) {
+      for (const key of letters) {
+        find(".beats").dispatchEvent(new KeyboardEvent("keydown", { key, bubbles: true }))
+        await see("#score")
+      }
+    },
+    measure: () => ({
+      scoreTop: find("#score").getBoundingClientRect().top + scrollY,
+      pageHeight: document.documentElement.scrollHeight,
+      cutOff: find(".report").scrollHeight - find(".report").clientHeight,
+    }),
+  })
+}
+
+// After the first step of a story, none may move the score. Between them they show all that the
+// report can say. A jump to a beat is there because the next note rewinds it.
+const stories = [
+  [
+    `openPiece("Your tune")`,
+    `click("#cell-0-c")`,
+    `click("#cell-0-e", "#cell-0-g").then(() => see(".remedies button"))`,
+    `click(".hint button").then(() => see(".hint :disabled:not([aria-busy])"))`,
+    `type("cdefgab".repeat(9)).then(() => see("#cell-63-c"))`,
+    `click("#ruler-60")`,
+  ],
+  [
+    `openPiece("Ode to Joy").then(() => click("#cell-1-e", ".hint button", ".hint small"))`,
+    `click("#cell-1-e").then(() => see("nav .star"))`,
+  ],
+  [
+    `click(".swing", "[aria-label=Slower]", "[aria-label='Add a robot']").then(() => see(".crew"))`,
+    `click("#cell-0-c", "#cell-0-d").then(() => see(".remedies button"))`,
+  ],
+]
+
 const faults = []
+
+async function checkWindows(tab, hasTouch) {
+  async function inEachWindow(expression) {
+    const answers = new Map()
+    for (const width of widths) {
+      for (const height of heights) {
+        await tab.resize(width, height, hasTouch)
+        const place = `${width} by ${height} with ${hasTouch ? "a touch screen" : "a mouse"}`
+        answers.set(place, await tab.run(expression))
+      }
+    }
+
+    return answers
+  }
+
+  for (const [place, strip] of await inEachWindow(`(${narrowestStrip})()`)) {
+    if (strip < 40) faults.push(`${place} has only ${strip} px to swipe`)
+  }
+
+  for (const story of stories) {
+    let earlier
+    for (const step of story) {
+      await assert.doesNotReject(tab.run(`${step}.then(() => see("#score"))`), step)
+      const layouts = await inEachWindow("measure()")
+      for (const [place, { scoreTop, pageHeight, cutOff }] of layouts) {
+        const blame = what => faults.push(`${step} ${what} px, at ${place}`)
+        const before = (earlier ?? layouts).get(place)
+        if (scoreTop !== before.scoreTop) blame(`moves the score ${scoreTop - before.scoreTop}`)
+        if (cutOff > 0) blame(`cuts off the report by ${cutOff}`)
+
+        // That would move the score too, if the page were scrolled to its end.
+        if (pageHeight < before.pageHeight) blame(`shortens the page ${before.pageHeight - pageHeight}`)
+      }
+
+      earlier = layouts
+    }
+  }
+}
+
+const browser = await start(process.env.SITE ?? "site/tmp/site")
 try {
   for (const hasTouch of [true, false]) {
     const tab = await browser.openTab()
     if (hasTouch) await tab.addTouchScreen()
     await tab.load()
-    for (const width of widths) {
-      for (const height of heights) {
-        const place = `${width} by ${height} with ${hasTouch ? "a touch screen" : "a mouse"}`
-        await tab.resize(width, height, hasTouch)
-        const strip = await tab.run(`(${narrowestStrip})()`)
-        if (!(strip >= 40)) faults.push(`${place} has only ${strip} px to swipe`)
-      }
-    }
-
+    await tab.run(`(${install})(); see("#floor")`)
+    await checkWindows(tab, hasTouch)
     await tab.close()
   }
 } finally {
