@@ -14,4 +14,7 @@
   --good: #7fe0a8;
   --panel-radius: 14px;
   --font-heading: "Iowan Old Style", "Palatino Linotype", Palatino, Georgia, serif;
+
+  /* Otherwise a scroll bar that appeared would shrink the floor, and move the score. */
+  scrollbar-gutter: stable;
 }

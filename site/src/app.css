@@ -16,6 +16,10 @@ aside { display: flex; flex-direction: column; gap: 10px }
 .tune { grid-column: 1 / -1; padding: 4px 12px 8px 6px }
 .report { display: flex; flex: 1; flex-direction: column; gap: 6px; outline: none }
 
+/* What the report says changes with each note. Its size mustn't, since that would move the score. */
+.report { contain: size; min-height: 12.75rem; overflow-y: auto }
+.report.has-challenge { min-height: 15.75rem }
+
 /* A swipe on the floor draws on it. So it's 96 px shorter than the window, and at least half of that
    is always left above or below it, to scroll by. */
 .stage { --floor-width: calc((100svh - 96px) * 1.8) }

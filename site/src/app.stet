@@ -64,7 +64,12 @@ view Bench() {
     </section>
     <aside>
       <section class="panel" aria-label="Controls"><Transport/><Settings/></section>
-      <section class="panel report" aria-label="Deliveries" tabindex="-1">
+      <section
+        class="panel report"
+        class.has-challenge={workshop.piece.has_challenge()}
+        aria-label="Deliveries"
+        tabindex="-1"
+      >
         <Report/>
         if workshop.piece.has_challenge() { <Challenge/> }
       </section>

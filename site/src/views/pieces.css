@@ -1,4 +1,6 @@
-.star { color: var(--brass) }
+/* It takes no room, since a wider tab could wrap the header and move the score. */
+.title { position: relative }
+.star { position: absolute; top: -0.4em; left: 100%; color: var(--brass); font-size: 0.85em }
 
 .challenge {
   display: flex;

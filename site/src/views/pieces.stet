@@ -1,5 +1,4 @@
 // The songbook's tabs, and the challenge for the piece that's open.
-import browser
 import icons { Icon }
 import router
 import widgets/tabs
@@ -7,6 +6,7 @@ import ../rules/design { Design }
 import ../rules/songbook { Piece }
 import ../rules/tune { beats_per_minute }
 import ../state/workshop
+import ./scrolling { reveal_sideways }
 
 // On a phone the tabs scroll sideways. A new star or a turn of the phone moves them too, and a link
 // may open a piece that was already open but swiped away.
@@ -15,18 +15,9 @@ task keep_open_tab_in_view {
 
   loop {
     await next_draw()
-    reveal_open_tab()
+    reveal_sideways("nav [role=tablist]", "[aria-selected=true]")
     await Window.wait_for(["resize"])
   }
-}
-
-// `Window.scroll_into_view` would also scroll the page up, away from the score.
-fn reveal_open_tab() {
-  row = document.query_selector("nav [role=tablist]") else return
-  tab = row.query_selector("[aria-selected=true]") else return
-  (outer, inner) = (row.get_bounding_client_rect(), tab.get_bounding_client_rect())
-  if inner.left < outer.left { row.scroll_by(left: (inner.left - outer.left).floor()) }
-  if inner.right > outer.right { row.scroll_by(left: (inner.right - outer.right).ceil()) }
 }
 
 pub view PieceTabs() {
@@ -38,10 +29,12 @@ pub view PieceTabs() {
     on.select={workshop.open(value)}
   >
     view label(piece) {
-      {piece.title}
-      if workshop.mastered.has(piece) {
-        <span class="star" role="img" aria-label="mastered">" ★"</span>
-      }
+      <span class="title">
+        {piece.title}
+        if workshop.mastered.has(piece) {
+          <span class="star" role="img" aria-label="mastered">" ★"</span>
+        }
+      </span>
     }
   </tabs.Tabs>
 }

@@ -1,4 +1,5 @@
 // The grid in which the tune is written, and on which each missed delivery is marked.
+import browser
 import icons { Icon }
 import widgets/toasts
 import ../rules/chord { Chord, rest }
@@ -8,13 +9,16 @@ import ../rules/tune { beat_name, beats_per_bar }
 import ../state/playback
 import ../state/workshop
 import ./lanes { Lanes }
+import ./scrolling { reveal_sideways }
 
 // In pixels. A score that doesn't fit at this width scrolls.
 const least_beat_width = 21
+const labels_width = 40
 
 // The one cell that the Tab key stops at, and that the keys act on. It follows the focus.
 var last_visited = (0, Pitch.c)
 live cursor = (min(@last_visited.0, workshop.design.tune.notes.size - 1), @last_visited.1)
+live cursor_id = "cell-{@cursor.0}-{@cursor.1.name}"
 
 task follow_playback {
   restart on playback.beat
@@ -31,7 +35,7 @@ pub view Score() {
   <div id="score">
     <div
       class="sheet"
-      style.min-width="{workshop.design.tune.notes.size * least_beat_width + 40}px"
+      style.min-width="{workshop.design.tune.notes.size * least_beat_width + labels_width}px"
     >
       <RowLabels/>
       <div>
@@ -132,10 +136,21 @@ fn press(event: KeyEvent) {
 fn type_note(pitch: Pitch) {
   if workshop.type_note(@cursor.0, pitch) is some(beat) {
     playback.audition(beat)
-    visit(beat + 1, Int(pitch))
+    move_cursor(beat + 1, Int(pitch))
+    follow_typing()
   } else {
     toasts.show("A tune has at most 16 bars", kind: :warning)
   }
+}
+
+// `Window.focus` would scroll to the note's row, and writing mustn't move the score up or down.
+action follow_typing() {
+  restart if running
+
+  await next_draw()
+  cell = document.query_selector("#{@cursor_id}") else return
+  cell.focus(prevent_scroll: true)
+  reveal_sideways("#score", "#{@cursor_id}", covered: F64(labels_width))
 }
 
 // Where two chimes have the same letter, Shift picks the higher.
@@ -145,7 +160,11 @@ fn pitch_typed(event: KeyEvent) -> Pitch? {
 }
 
 fn visit(beat: Int, step: Int) {
+  move_cursor(beat, step)
+  Window.focus(@cursor_id)
+}
+
+fn move_cursor(beat: Int, step: Int) {
   last_beat = workshop.design.tune.notes.size - 1
   @last_visited = (beat.clamp(0, last_beat), Pitch.all[step.clamp(0, pitch_count - 1)])
-  Window.focus("cell-{@cursor.0}-{@cursor.1.name}")
 }
