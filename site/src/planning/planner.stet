@@ -28,11 +28,7 @@ pub fn plan(floor: Floor, tune: Tune) -> Plan {
     return Plan { show: alone.show, misses: alone.proposal.misses }
   }
 
-  plans = harmonize(floor, distances, tune, alone.policy, alone.proposal, harmony_steps)
-    .map(proposal => plan_of(Show(floor, tune, proposal.orders), proposal.misses))
-    .into_filtered(full => full.show.rings_all_of(alone.show))
-  if plans.min_by(full => full.show.clunk_count()) is some(best) { return best }
-
+  if best_harmony(floor, distances, tune, alone) is some(full) { return full }
   plan_of(alone.show.with_tune(tune), forgo_harmony(floor, distances, tune, alone.proposal).misses)
 }
 
@@ -43,6 +39,26 @@ pub proof fn harmony_spares_the_melody(floor: Floor, tune: Tune, beat: Int, pitc
       not alone.show.rings(beat, pitch) or full.show.rings(beat, pitch)
     }
   }
+}
+
+// The plan with the fewest clunks, of those that keep the melody. The first wins a tie.
+fn best_harmony(floor: Floor, distances: Distances, tune: Tune, alone: Draft) -> Plan? {
+  claim if result is some(kept) {
+    kept.show.floor == floor and kept.show.tune == tune and kept.show.rings_all_of(alone.show)
+  }
+
+  var best: Plan? = none
+  for proposal in harmonize(floor, distances, tune, alone.policy, alone.proposal, harmony_steps) {
+    invariant if best is some(kept) {
+      kept.show.floor == floor and kept.show.tune == tune and kept.show.rings_all_of(alone.show)
+    }
+
+    full = plan_of(Show(floor, tune, proposal.orders), proposal.misses)
+    if best is some(kept) and kept.show.clunk_count() <= full.show.clunk_count() { continue }
+    if full.show.rings_all_of(alone.show) { best = full }
+  }
+
+  best
 }
 
 fn best_draft(floor: Floor, distances: Distances, melody: Tune) -> Draft {
