@@ -2,7 +2,8 @@
 // isn't simulated.
 import { spawn } from "node:child_process"
 import { once } from "node:events"
-import { mkdtempSync, readFile, rmSync } from "node:fs"
+import { mkdtempSync, readFile } from "node:fs"
+import { rm } from "node:fs/promises"
 import { createServer } from "node:http"
 import { tmpdir } from "node:os"
 import { extname, join } from "node:path"
@@ -76,7 +77,9 @@ export async function start(site) {
     chromium.kill()
     await once(chromium, "exit")
     server.close()
-    rmSync(profile, { recursive: true, force: true, maxRetries: 5 })
+
+    // Its other processes may still be writing there.
+    await rm(profile, { recursive: true, force: true, maxRetries: 10 })
   }
 
   return { openTab, stop }
