@@ -194,3 +194,30 @@ test "a hint is the best move that spares the melody, and counts the harmony's c
   tab.click("Make the marked move 6 clunks left")
   expect tab.is_visible("6 clunks") and melody_clunks(tab) <= 1
 }
+
+test "a hint goes with a change, and comes back unasked when that's undone" {
+  tab = open_tab("/")
+  tab.click("Suggest a move")
+  expect becomes_true(5s, () => tab.is_visible("Make the marked move no clunks left"))
+  target = tab.attribute(css(".hint-arrow rect"), "transform")
+  tab.click("Slower")
+  expect tab.is_visible("1 clunk") and tab.is_visible("Suggest a move")
+  expect tab.count(css(".hint-arrow")) == 0
+  tab.click("Undo")
+  expect tab.is_visible("Make the marked move no clunks left")
+  expect tab.attribute(css(".hint-arrow rect"), "transform") == target
+}
+
+test "a floor with no empty tile takes no more equipment, and is offered none" {
+  tab = open_tab("/#CDEFGABcdexxxRxH{"x".repeat(75)}-C...-6")
+  expect tab.is_disabled("Add a robot") and tab.is_disabled("Add a hammer")
+  expect tab.texts(css(".misses li")) == ["C bar 1, beat 1 No aisle leads there"]
+  wait(1s)
+  expect tab.count(css(".remedies button")) == 0
+}
+
+test "a chord's misses are listed from high to low, each with its own reason" {
+  floor = "xxCx.......xxx.x.D.E.F...xR........G..R.....H.H.....R..A.....e..Rx...B.c.d...xxx.........xx"
+  expect open_tab("/#{floor}-(CDEG)...-6").texts(css(".misses li"))
+    == ["D bar 1, beat 1 Every hammer is taken", "C bar 1, beat 1 No aisle leads there"]
+}

@@ -123,3 +123,34 @@ test "whatever comes between two letters, they go where a plain model puts them"
     }
   }
 }
+
+test "a letter that changes no note still counts as typed, and Ctrl+A types nothing" {
+  tab = open_tab("/#{studio}-CDEF-6s")
+  tab.focus("F in bar 1, beat 4")
+  for key in ["f", "m", "shift+g", "shift+e", "ctrl+a"] { tab.press(key) }
+  expect design_in(tab).code() == "{studio}-CDEFGe..-6s"
+  for _ in 0..2 { tab.press("ctrl+z") }
+  expect design_in(tab).code() == "{studio}-CDEF-6s"
+}
+
+test "Backspace on the last beat makes room there for the next letter" {
+  tab = open_tab("/#{studio}-....-6")
+  tab.focus("C in bar 1, beat 4")
+  for key in ["c", "backspace", "d"] { tab.press(key) }
+  expect score(tab) == "...D"
+  tab.press("e")
+  expect design_in(tab).code() == "{studio}-...DE...-6"
+}
+
+// README.md shows this.
+test "a first tune rings at every tempo from the first to the fastest" {
+  tab = open_tab("/")
+  for button in ["Your tune", "E in bar 1, beat 1"] { tab.click(button) }
+  type_letters(tab, "eefggfedccdeedd")
+  for tempo in ["60", "72", "90", "120"] {
+    if tempo != "60" { tab.click("Faster") }
+    expect tab.texts(css(".stepper b"))[0] == tempo
+    expect tab.texts(css(".verdict > *")) == ["Every note rings", "15 of 15 delivered"]
+    expect tab.is_visible("The whole show takes 80 tiles of driving.")
+  }
+}

@@ -320,3 +320,35 @@ test "no design gains a clunk by keeping its harmony at the limit, and many lose
 
   expect mended >= least_mended
 }
+
+test "each hard design has its known clunks, and so many of them are too crowded" {
+  set_time_limit(120s)
+  (code, is_swung, clunks, crowded) = each(
+    (hard_codes[0], false, 24, 14),
+    (hard_codes[1], false, 43, 20),
+    (hard_codes[2], false, 40, 40),
+    (hard_codes[0], true, 28, 23),
+    (hard_codes[1], true, 51, 20),
+    (hard_codes[2], true, 40, 40),
+  )
+
+  Design { floor, tune } = with_swing(design_of(code), is_swung)
+  planned = plan(floor, tune)
+  expect planned.show.clunk_count() == clunks
+  expect planned.misses.count((_, miss) => miss == :crowded) == crowded
+}
+
+test "tunes whose harmony is salvaged keep their links, shows and reasons" {
+  set_time_limit(120s)
+  straight = hard_codes[..3].map(design_of)
+  designs = straight + straight.map(it => with_swing(it, true)) + [random_chords(80)]
+  expect codec.hex(sha256.sha256(designs.map(transcript_of).join("\n")))
+    == "7e9e613ce0c2fb6b2cd1e9940d8fbd3ce88745b820022a02e926a18479cd0805"
+}
+
+test "a wall is the reason, even when higher notes have every hammer" {
+  floor =
+    "xxCx.......xxx.x.D.E.F...xR........G..R.....H.H.....R..A.....e..Rx...B.c.d...xxx.........xx"
+  expect plan_for("{floor}-(CDEG)...-6").reasons()
+    == [none, none, some(Miss.taken), some(Miss.walled_off)]
+}
