@@ -11,14 +11,8 @@ import ../rules/floor { Floor }
 import ../rules/tune { Note, Tune }
 import ./dispatch { Attempt, Bookings, Miss, Proposal }
 import ./distances { Distances }
-import ./effort { OutOfSteps, salvage_steps }
+import ./effort { Budget, OutOfSteps, rebooking_steps, salvage_steps }
 import ./policy { Policy }
-
-// A note's search may take this many steps more than it did in the melody's own plan.
-const steps_per_search = 2500
-
-// Each note also counts as this many steps, for the work that isn't searching.
-const steps_per_note = 10
 
 // The bookings just before a liberty was taken with the note numbered `at`.
 type Liberty { at: Int, before: Bookings }
@@ -33,8 +27,7 @@ type Arranger {
   // How the melody was planned alone, and what came of it.
   policy: Policy,
   alone: Proposal,
-  most_steps: Int,
-  spent: Int = 0,
+  budget: Budget,
   // The number of notes that it has got as far as.
   reached: Int = 0,
 }
@@ -50,7 +43,7 @@ pub fn harmonize(
   most_steps: Int,
 ) -> List<Proposal> {
   (notes, melody) = (tune.in_order(), tune.melody().in_order())
-  var arranger = Arranger { tune, notes, melody, policy, alone, most_steps }
+  var arranger = Arranger { tune, notes, melody, policy, alone, budget: Budget(most_steps) }
   var openings = List<Opening>()
   whole = arranger.arrange(Bookings(floor, distances), edit openings) catch OutOfSteps(_) {
     forgo_harmony(floor, distances, tune, alone)
@@ -108,8 +101,9 @@ fn Arranger.book_freely(edit self, edit bookings: Bookings, at: Int) -> Liberty?
   note = @notes[at]
   choices = bookings.choices(@policy, @notes[at + 1..])
   is_melody = @tune.is_melody(note)
+  spare_steps = @budget.steps_for_harmony(@reached, @notes.size)
   if is_melody
-      and (@spare_steps() == 0
+      and (spare_steps == 0
         or bookings.is_up(note.pitch)
         or choices == @plain_choices(bookings, note)) {
     @book_plainly(edit bookings, at)
@@ -117,7 +111,7 @@ fn Arranger.book_freely(edit self, edit bookings: Bookings, at: Int) -> Liberty?
   }
 
   liberty = Liberty { at, before: copy bookings }
-  steps = if is_melody { @steps_for_melody(note) } else { min(steps_per_search, @spare_steps()) }
+  steps = if is_melody { @steps_for_melody(note) } else { spare_steps }
   miss = @provide(edit bookings, note, choices, steps)
   if is_melody or miss is none { liberty } else { none }
 }
@@ -142,23 +136,15 @@ fn Arranger.provide(
   choices: [Int],
   steps: Int,
 ) -> Miss? {
-  attempt = bookings.provide(@tune, note, choices, min(steps, @most_steps - @spent))
-  @spent += attempt.steps + steps_per_note
-  if @spent >= @most_steps { fail OutOfSteps {} }
+  attempt = bookings.provide(@tune, note, choices, min(steps, @budget.steps_left()))
+  @budget.spend(attempt.steps)
   attempt.miss
 }
 
 // A note that was too crowded isn't searched for again, since finding it would upset what follows.
 fn Arranger.steps_for_melody(self, note: Note) -> Int {
   attempt = @attempt_at(note)
-  if attempt.miss == :crowded { 0 } else { attempt.steps + steps_per_search }
-}
-
-// Harmony may use a third of the steps from the start, and another third comes a note at a time, so
-// that a hard passage can't starve those after it. The last third is kept for saving the melody.
-fn Arranger.spare_steps(self) -> Int {
-  third = @most_steps / 3
-  max(third + third * @reached / @notes.size - @spent, 0)
+  if attempt.miss == :crowded { 0 } else { rebooking_steps(attempt.steps) }
 }
 
 fn Arranger.attempt_at(self, note: Note) -> read Attempt {
@@ -202,19 +188,19 @@ fn Arranger.can_save_melody(edit self, from: Liberty, last: Int) -> Bool {
 // Looks for the opening with the most harmony after which the melody can be finished. One may fail
 // where those on both sides of it succeed, so halving wouldn't find it.
 fn Arranger.salvage(edit self, take openings: List<Opening>) -> Proposal? {
-  @most_steps = @spent + salvage_steps
+  @budget = Budget(salvage_steps)
   openings.sort_by(it => (@harmony_in(it), -it.next))
 
   // The first is closest to the melody's own plan, so it's tried while there are sure to be steps.
   least = @finish(try openings.first()) catch OutOfSteps(_) { return none }
   var at = openings.size - 1
   while at > 0 {
-    (spent_before, steps_left) = (@spent, @most_steps - @spent)
+    steps_left = @budget.steps_left()
     finished = @finish(openings[at]) catch OutOfSteps(_) { break }
     if finished is not none { return finished }
 
     // It passes over as large a share of the openings as that one took of the steps.
-    at -= 1 + at * (@spent - spent_before) / steps_left
+    at -= 1 + at * (steps_left - @budget.steps_left()) / steps_left
   }
 
   least

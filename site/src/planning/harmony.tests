@@ -3,7 +3,7 @@ import ../rules/pitch { Pitch }
 import ../rules/samples { chord_after, random_chords, with_swing }
 import ../rules/show { Show }
 import ./dispatch { propose }
-import ./effort { harmony_steps, plenty }
+import ./effort { harmony_steps, plenty, steps_per_note }
 import ./plain_search { is_walled_off }
 
 // The planner checks the result against the melody's show. This is what it's given to check.
