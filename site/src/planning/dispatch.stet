@@ -26,7 +26,12 @@ pub table Miss | excuse: Str {
 }
 
 // How the search for a note went at the time, though a later booking may mend a miss.
-pub data Attempt { miss: Miss?, steps: Int, hammer: Int? }
+pub data Attempt {
+  miss: Miss?,
+  steps: Int,
+  // The number of the hammer that has the note's chime. Salvaging steers the melody back to it.
+  hammer: Int?,
+}
 
 // `attempts` is kept only for a melody, which its harmony is then planned around.
 pub data Proposal {
@@ -85,6 +90,8 @@ pub fn Bookings.new(floor: Floor, distances: Distances) -> Bookings {
 }
 
 pub fn Bookings.orders(self) -> List<List<Order>> { @routes.map(route => route.orders) }
+
+pub fn Bookings.proposal(self) -> Proposal { Proposal { orders: @orders(), misses: @misses } }
 
 pub fn Bookings.is_up(self, pitch: Pitch) -> Bool { @hammer_with(pitch) is not none }
 

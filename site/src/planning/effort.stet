@@ -1,6 +1,5 @@
 // All the limits on the planner's searches. They count steps and not time, so that a design has the
-// same plan on every machine. A step is a tick of scouting, or a tile and tick that steering
-// visits.
+// same plan on every machine. A step is a tick of scouting, or steering's visit to a tile and tick.
 
 // Each policy's plan for the melody alone starts with this many steps.
 const first_steps = 5000

@@ -11,9 +11,9 @@ fn expect_melody_kept(design: Design, policy: Policy, most_steps: Int) {
   Design { floor, tune } = design
   distances = Distances(floor)
   alone = propose(floor, distances, tune.melody(), policy)
-  for proposal in harmonize(floor, distances, tune, policy, alone, most_steps) {
-    expect_true_to_its_word(design, alone, proposal)
-  }
+  Harmonies { whole, salvaged } = harmonize(floor, distances, tune, policy, alone, most_steps)
+  expect_true_to_its_word(design, alone, whole)
+  if salvaged is some(proposal) { expect_true_to_its_word(design, alone, proposal) }
 }
 
 fn expect_true_to_its_word(design: Design, alone: Proposal, proposal: Proposal) {
@@ -66,8 +66,8 @@ test "wherever the steps run out, harmless harmony that was booked before then s
   if not alone.misses.is_empty() { return }
 
   most_steps = Int(seed % 5000)
-  proposals = harmonize(floor, distances, tune, policy, alone, most_steps)
-  show = Show(floor, tune, proposals[proposals.size - 1].orders)
+  Harmonies { whole, salvaged } = harmonize(floor, distances, tune, policy, alone, most_steps)
+  show = Show(floor, tune, (salvaged else whole).orders)
   var spent = 0
   for note, attempt in propose(floor, distances, tune, policy).attempts {
     spent += attempt.steps + steps_per_note
@@ -93,8 +93,8 @@ test "no liberty is given up unless taking them all would lose a melody note" (
   })
 
   if is_easy and is_harmless {
-    expect harmonize(floor, distances, tune, policy, alone, plenty).map(it => it.orders)
-      == [greedy.orders]
+    Harmonies { whole, salvaged } = harmonize(floor, distances, tune, policy, alone, plenty)
+    expect whole.orders == greedy.orders and salvaged is none
   }
 }
 
@@ -106,8 +106,9 @@ test "a melody note that's missed and later mended is kept, and doesn't cost the
   expect alone.attempts.any(
     (note, it) => note.beat == 23 and it.miss is not none and not alone.misses.has(note)
   )
-  [full] = harmonize(floor, distances, tune, :keep_soonest, alone, harmony_steps)
-    else panic("it has the steps")
+  Harmonies { whole, salvaged } =
+    harmonize(floor, distances, tune, :keep_soonest, alone, harmony_steps)
+  expect salvaged is none
   earlier = tune.in_order().filter(note => note.beat < 23 and not tune.is_melody(note))
-  expect earlier.count(note => not full.misses.has(note)) == 14
+  expect earlier.count(note => not whole.misses.has(note)) == 14
 }

@@ -6,7 +6,7 @@ import ../rules/tune { Note, Tune }
 import ./dispatch { Miss, Proposal, propose }
 import ./distances { Distances }
 import ./effort { harmony_steps }
-import ./harmony { forgo_harmony, harmonize }
+import ./harmony { Harmonies, forgo_harmony, harmonize }
 import ./policy { Policy }
 
 // The show decides which notes are clunks. `misses` only adds the planner's reason for each.
@@ -41,24 +41,29 @@ pub proof fn harmony_spares_the_melody(floor: Floor, tune: Tune, beat: Int, pitc
   }
 }
 
-// The plan with the fewest clunks, of those that keep the melody. The first wins a tie.
+// The plan with the fewest clunks, of those that keep the melody. Salvaging has to do better to
+// win.
 fn best_harmony(floor: Floor, distances: Distances, tune: Tune, alone: Draft) -> Plan? {
   claim if result is some(kept) {
     kept.show.floor == floor and kept.show.tune == tune and kept.show.rings_all_of(alone.show)
   }
 
-  var best: Plan? = none
-  for proposal in harmonize(floor, distances, tune, alone.policy, alone.proposal, harmony_steps) {
-    invariant if best is some(kept) {
-      kept.show.floor == floor and kept.show.tune == tune and kept.show.rings_all_of(alone.show)
-    }
+  Harmonies { whole, salvaged } =
+    harmonize(floor, distances, tune, alone.policy, alone.proposal, harmony_steps)
+  first = plan_if_melody_kept(floor, tune, whole, alone.show)
+  proposal = salvaged else return first
+  second = plan_if_melody_kept(floor, tune, proposal, alone.show) else return first
+  if first is some(kept) and kept.show.clunk_count() <= second.show.clunk_count() { return first }
+  second
+}
 
-    full = plan_of(Show(floor, tune, proposal.orders), proposal.misses)
-    if best is some(kept) and kept.show.clunk_count() <= full.show.clunk_count() { continue }
-    if full.show.rings_all_of(alone.show) { best = full }
+fn plan_if_melody_kept(floor: Floor, tune: Tune, proposal: Proposal, lead: Show) -> Plan? {
+  claim if result is some(kept) {
+    kept.show.floor == floor and kept.show.tune == tune and kept.show.rings_all_of(lead)
   }
 
-  best
+  full = plan_of(Show(floor, tune, proposal.orders), proposal.misses)
+  if full.show.rings_all_of(lead) { full } else { none }
 }
 
 fn best_draft(floor: Floor, distances: Distances, melody: Tune) -> Draft {
