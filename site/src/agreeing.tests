@@ -45,6 +45,7 @@ test "every miss is marked, listed and counted before Play" {
     for cue in chord {
       :clunk(pitch) = cue else continue
       miss = planned.misses.get(Note { beat, pitch }) else panic("a clunk has no reason")
+      expect miss != :halted
       lines.push("{pitch.label} {name_of(beat)} {miss.excuse}")
     }
   }

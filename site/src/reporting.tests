@@ -217,7 +217,8 @@ test "a floor with no empty tile takes no more equipment, and is offered none" {
 }
 
 test "a chord's misses are listed from high to low, each with its own reason" {
-  floor = "xxCx.......xxx.x.D.E.F...xR........G..R.....H.H.....R..A.....e..Rx...B.c.d...xxx.........xx"
+  floor =
+    "xxCx.......xxx.x.D.E.F...xR........G..R.....H.H.....R..A.....e..Rx...B.c.d...xxx.........xx"
   expect open_tab("/#{floor}-(CDEG)...-6").texts(css(".misses li"))
     == ["D bar 1, beat 1 Every hammer is taken", "C bar 1, beat 1 No aisle leads there"]
 }

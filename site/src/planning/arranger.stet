@@ -1,9 +1,10 @@
 // Books the notes of a tune with chords one at a time, guided by the plan that its melody has
 // alone. harmony.stet and salvage.stet each use one, and decide which notes to book.
 import ../rules/tune { Note, Tune }
-import ./dispatch { Attempt, Bookings, Miss, Proposal }
+import ./dispatch { Attempt, Bookings, Proposal }
 import ./effort { Budget, rebooking_steps }
 import ./policy { Policy }
+import ./reasons { Miss }
 
 // The bookings for the notes before the one numbered `next`, from which a search can carry on.
 pub data Checkpoint { next: Int, bookings: Bookings }
@@ -87,7 +88,7 @@ pub fn Arranger.plain_choices(self, bookings: Bookings, note: Note) -> List<Int>
 // A note that was too crowded isn't searched for again, since finding it would upset what follows.
 pub fn Arranger.steps_for_melody(self, note: Note) -> Int {
   attempt = @attempt_at(note)
-  if attempt.miss == :crowded { 0 } else { rebooking_steps(attempt.steps) }
+  if attempt.miss == :out_of_steps { 0 } else { rebooking_steps(attempt.steps) }
 }
 
 // Whether a note that rings in the melody's own plan is lost, now that the one numbered `at` is
@@ -103,17 +104,6 @@ pub fn Arranger.has_lost_melody(self, bookings: Bookings, at: Int) -> Bool {
 
 pub fn Arranger.is_booked_harmony(self, bookings: Bookings, note: Note) -> Bool {
   not @tune.is_melody(note) and not bookings.misses.has(note)
-}
-
-// Marks the harmony as missed, from the note numbered `first` on.
-pub fn Arranger.give_up_harmony(self, edit bookings: Bookings, first: Int) {
-  for note in @notes[first..] {
-    if not @tune.is_melody(note) { give_up(edit bookings, note) }
-  }
-}
-
-pub fn give_up(edit bookings: Bookings, note: Note) {
-  bookings.misses[note] = if bookings.is_walled_off(note.pitch) { :walled_off } else { :crowded }
 }
 
 fn Arranger.attempt_at(self, note: Note) -> read Attempt {

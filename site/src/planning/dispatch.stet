@@ -7,23 +7,13 @@ import ../rules/tune { Note, Tune }
 import ./distances { Distances, unreachable }
 import ./effort { Effort, OutOfSteps, melody_steps }
 import ./policy { Policy }
+import ./reasons { Miss }
 import ./route { Route }
 import ./scouting { can_make }
 import ./steering { Stop, Trip, steer }
 
 // A robot with time to spare sets off this many ticks early, in case of traffic.
 const head_start = 6
-
-// Why a chime wasn't delivered.
-pub table Miss | excuse: Str {
-  walled_off   | "No aisle leads there"
-  taken        | "Every hammer is taken"
-  gave_way     | "Gave way to the melody"
-  occupied     | "No way to clear a hammer"
-  too_late     | "Would arrive too late"
-  jammed       | "Robots are in the way"
-  crowded      | "Too crowded to work out"
-}
 
 // How the search for a note went at the time, though a later booking may mend a miss.
 pub data Attempt {
@@ -103,15 +93,15 @@ pub fn Bookings.choices(self, policy: Policy, ahead: [Note]) -> List<Int> {
   policy.choices(ahead, @hammers.map(hammer => hammer.chime))
 }
 
-// Sees that the note's chime is at a hammer, trying them in the order given, or says why it can't.
+// Sees that the note's chime is at a hammer, trying them in the order given, or says what stops it.
 pub fn Bookings.provide(edit self, tune: Tune, note: Note, choices: [Int], steps: Int) -> Attempt {
   @effort = Effort(steps)
-  miss = @search_for(tune, note, choices) catch OutOfSteps(_) { Miss.crowded }
-  if miss is some(reason) { @misses[note] = reason }
+  miss = @search_for(tune, note, choices) catch OutOfSteps(_) { Miss.out_of_steps }
+  if miss is some(missed) { @misses[note] = missed }
   Attempt { miss, steps: steps - @effort.steps_left, hammer: @hammer_with(note.pitch) }
 }
 
-// If this runs out of steps it has booked nothing, and can't tell whether any other reason is true.
+// If this runs out of steps it has booked nothing, and can't tell what else would have stopped it.
 fn Bookings.search_for(edit self, tune: Tune, note: Note, choices: [Int]) -> Miss? {
   (pitch, due) = (note.pitch, tune.tick_of(note.beat))
   if @hammer_with(pitch) is some(hammer) {
@@ -136,7 +126,7 @@ fn Bookings.search_for(edit self, tune: Tune, note: Note, choices: [Int]) -> Mis
     if @deliver(tune, pitch, due, hammer, trip) { return none }
   }
 
-  @reason(tune, note, failed.map(((_, trip)) => trip))
+  @diagnose(tune, note, failed.map(((_, trip)) => trip))
 }
 
 // Books the trip, or returns false if there's no way to make it in time.
@@ -156,11 +146,11 @@ fn Bookings.deliver(
   true
 }
 
-// Why a chime can't be delivered, given the trips that looked quick enough and still failed.
-fn Bookings.reason(edit self, tune: Tune, note: Note, failed: [Trip]) -> Miss {
+// What stops a chime from being delivered, given the trips that looked quick enough and still
+// failed.
+fn Bookings.diagnose(edit self, tune: Tune, note: Note, failed: [Trip]) -> Miss {
   shelf = @floor.shelf_of(note.pitch)
-  reached = @hammers_for(note.pitch)
-  if reached.is_empty() { return :walled_off }
+  reached = @hammers.filter(hammer => @has_robot_for([shelf, hammer.tile]))
 
   // A hammer may be ringing a higher note of this chord. One that's set in a wall may hold a chime
   // whose shelf is in the other room.
@@ -171,22 +161,19 @@ fn Bookings.reason(edit self, tune: Tune, note: Note, failed: [Trip]) -> Miss {
 
   if not can_clear {
     melody = tune.notes[note.beat].melody()
-    return if reached.any(hammer => hammer.chime == melody) { :gave_way } else { :occupied }
+    return if reached.any(hammer => hammer.chime == melody) {
+      :melody_on_hammer
+    } else {
+      :no_hammer
+    }
   }
 
   // A bid leaves out the way round a shelf, so a trip can fail with nobody in its way.
-  if failed.any(trip => @could_make_alone(trip)) { :jammed } else { :too_late }
-}
-
-pub fn Bookings.is_walled_off(self, pitch: Pitch) -> Bool { @hammers_for(pitch).is_empty() }
-
-// The hammers to which some robot could bring the chime.
-fn Bookings.hammers_for(self, pitch: Pitch) -> List<Hammer> {
-  @hammers.filter(hammer => @has_robot_for([@floor.shelf_of(pitch), hammer.tile]))
+  if failed.any(trip => @could_make_alone(trip)) { :traffic } else { :no_time }
 }
 
 fn Bookings.has_robot_for(self, tiles: [Tile]) -> Bool {
-  @routes.any(route => tiles.all(tile => @distances.between(route.dock(), tile) != unreachable))
+  @routes.any(route => @distances.can_reach(route.dock(), tiles))
 }
 
 fn Bookings.could_make_alone(edit self, trip: Trip) -> Bool {

@@ -7,7 +7,8 @@ import ../rules/show { Show }
 import ../rules/songbook { Piece }
 import ../rules/tune { Pace }
 import ./effort { plenty }
-import ./plain_search { true_miss }
+import ./plain_search { true_reason }
+import ./reasons { Reason, is_walled_off, reason_for }
 
 fn Bookings.provide_by(
   edit self,
@@ -21,8 +22,13 @@ fn Bookings.provide_by(
   @provide(tune, note, @choices(policy, ahead), steps)
 }
 
+// What the player would be told. Like the plain search, this doesn't ask if the hammers are taken.
+fn Bookings.reason(self, note: Note, miss: Miss) -> Reason {
+  reason_for(miss, is_walled_off(@floor, @distances, note.pitch), false)
+}
+
 // Books a tune a note at a time, and has the plain search try each note that's given up.
-fn checked_misses(design: Design, policy: Policy) -> List<Miss> {
+fn checked_misses(design: Design, policy: Policy) -> List<Reason> {
   (floor, tune) = (design.floor, design.tune)
   distances = Distances(floor)
   reported = propose(floor, distances, tune, policy).misses
@@ -31,17 +37,18 @@ fn checked_misses(design: Design, policy: Policy) -> List<Miss> {
     Attempt { miss, steps, .. } =
       bookings.provide_by(tune, note, policy, steps: melody_steps(note.beat) - spent)
     spent += steps
-    if miss == :crowded {
+    reason = miss.map(it => bookings.reason(note, it))
+    if reason == :crowded {
       expect spent == melody_steps(note.beat)
-    } else if miss is not none {
-      expect miss == true_miss(Show(floor, tune, bookings.orders()), note)
+    } else if reason is not none {
+      expect reason == true_reason(Show(floor, tune, bookings.orders()), note)
     }
 
     // A later booking may mend a miss, but doesn't change its reason.
     expect reported.get(note) == miss or not reported.has(note)
   }
 
-  reported.values()
+  reported.map((note, miss) => bookings.reason(note, miss))
 }
 
 test "on any floor, a note is missed only if no robot can bring it or the steps ran out, and says which" (
@@ -67,13 +74,13 @@ test "the songs' clunks have true reasons" (piece: Piece, policy: Policy) {
 
 test "the generated floors and a crowded one have every kind of miss that a melody can" {
   set_time_limit(120s)
-  var seen = Set<Miss>()
+  var seen = Set<Reason>()
   for seed in 0..100 {
     for miss in checked_misses(random_design(u32(seed)), :keep_soonest) { seen.add(miss) }
   }
 
   for miss in checked_misses(design_of(crowded_codes[0]), :keep_soonest) { seen.add(miss) }
-  expect seen == Set.of(Miss.all.filter(miss => miss is not :taken | :gave_way))
+  expect seen == Set.of(Reason.all.filter(miss => miss is not :halted | :taken | :gave_way))
 }
 
 test "a miss is canceled just if its chime is up by its tick" {
@@ -88,7 +95,7 @@ test "a miss is canceled just if its chime is up by its tick" {
     expect bookings.provide_by(tune, note, :keep_soonest).miss is none
   }
 
-  bookings.misses[missed] = :jammed
+  bookings.misses[missed] = :traffic
   expect bookings.provide_by(tune, last, :keep_soonest).miss is none
   rings = Show(floor, tune, bookings.orders()).cues[3][0] is :ring(_, _)
   expect bookings.misses.is_empty() == rings
@@ -112,13 +119,13 @@ test "wherever a search is cut short, the other reasons stay true and the promis
   notes = tune.in_order().filter(note => note.beat < 16)
   for note in notes {
     orders = bookings.orders()
-    miss = bookings.provide_by(tune, note, policy, steps: rng.below(150)).miss
-    if miss is none { continue }
+    miss = bookings.provide_by(tune, note, policy, steps: rng.below(150)).miss else continue
     expect bookings.orders() == orders
 
     // A wall is found without a search, so it's never put down to crowding.
-    truth = true_miss(Show(floor, tune, orders), note)
-    expect miss == truth or (miss == :crowded and truth is not some(:walled_off | :occupied))
+    truth = true_reason(Show(floor, tune, orders), note)
+    reason = bookings.reason(note, miss)
+    expect truth == reason or (reason == :crowded and truth is not some(:walled_off | :occupied))
   }
 
   cues = Show(floor, tune, bookings.orders()).cues

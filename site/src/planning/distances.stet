@@ -20,6 +20,11 @@ pub fn Distances.new(floor: Floor) -> Distances {
 // A trip from or to a shelf or a hammer begins or ends on whichever side of it is nearest.
 pub fn Distances.between(self, from: Tile, to: Tile) -> Int { @steps[from][to] }
 
+// Whether a robot from this dock could get to every one of the tiles.
+pub fn Distances.can_reach(self, dock: Tile, tiles: [Tile]) -> Bool {
+  tiles.all(tile => @between(dock, tile) != unreachable)
+}
+
 fn stands_for(floor: Floor, tile: Tile) -> List<Tile> {
   if floor.is_drivable(tile) { [tile] } else { neighbors[tile].filter(it => floor.is_drivable(it)) }
 }

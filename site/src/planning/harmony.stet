@@ -6,12 +6,12 @@
 // liberties at all, it would repeat the melody's own plan.
 import ../rules/floor { Floor }
 import ../rules/tune { Tune }
-import ./arranger { Arranger, Checkpoint, give_up }
+import ./arranger { Arranger, Checkpoint }
 import ./dispatch { Bookings, Proposal }
 import ./distances { Distances }
 import ./effort { OutOfSteps, salvage_steps }
 import ./policy { Policy }
-import ./salvage { salvage }
+import ./salvage { give_up_harmony, salvage }
 
 // Only the shows of these two can tell which has fewer clunks.
 pub data Harmonies {
@@ -46,21 +46,10 @@ pub fn harmonize(
 ) -> Harmonies {
   Arrangement { proposal, openings } =
     arrange(Arranger(tune, policy, alone, most_steps), Bookings(floor, distances))
-  whole = proposal else forgo_harmony(floor, distances, tune, alone)
-  ran_short = whole.misses.any((note, miss) => miss == :crowded and not tune.is_melody(note))
+  whole = proposal else give_up_harmony(alone, tune)
+  ran_short = whole.misses.any((note, miss) => miss == :out_of_steps and not tune.is_melody(note))
   if not ran_short { return Harmonies { whole, salvaged: none } }
   Harmonies { whole, salvaged: salvage(Arranger(tune, policy, alone, salvage_steps), openings) }
-}
-
-// The melody's own orders, with all the harmony given up.
-pub fn forgo_harmony(floor: Floor, distances: Distances, tune: Tune, alone: Proposal) -> Proposal {
-  var bookings = Bookings(floor, distances)
-  bookings.misses = alone.misses
-  for note in tune.in_order() {
-    if not tune.is_melody(note) { give_up(edit bookings, note) }
-  }
-
-  Proposal { orders: alone.orders, misses: bookings.misses }
 }
 
 fn arrange(take arranger: Arranger, take bookings: Bookings) -> Arrangement {
@@ -129,7 +118,7 @@ fn Search.take_back(edit self, liberty: Int) -> Int {
   if @arranger.tune.is_melody(note) {
     @arranger.book_plainly(edit @bookings, at)
   } else {
-    @bookings.misses[note] = :gave_way
+    @bookings.misses[note] = :taken_back
   }
 
   at

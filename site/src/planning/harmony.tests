@@ -5,6 +5,7 @@ import ../rules/show { Show }
 import ./dispatch { propose }
 import ./effort { harmony_steps, plenty, steps_per_note }
 import ./plain_search { is_walled_off }
+import ./reasons { explain }
 
 // The planner checks the result against the melody's show. This is what it's given to check.
 fn expect_melody_kept(design: Design, policy: Policy, most_steps: Int) {
@@ -19,11 +20,13 @@ fn expect_melody_kept(design: Design, policy: Policy, most_steps: Int) {
 fn expect_true_to_its_word(design: Design, alone: Proposal, proposal: Proposal) {
   Design { floor, tune } = design
   show = Show(floor, tune, proposal.orders)
-  for note in show.clunks() {
+  reasons = explain(show, Distances(floor), proposal.misses)
+  expect reasons.keys() == show.clunks()
+  for note, reason in reasons {
     expect alone.misses.has(note) or not tune.is_melody(note)
-    miss = proposal.misses.get(note) else panic("a promise was broken")
-    expect (miss == :walled_off) == is_walled_off(floor, note.pitch)
-    expect miss != :gave_way or not tune.is_melody(note)
+    expect reason != :halted
+    expect (reason == :walled_off) == is_walled_off(floor, note.pitch)
+    expect reason != :gave_way or not tune.is_melody(note)
   }
 
   for tick in 0..show.last_tick() {
@@ -86,7 +89,7 @@ test "no liberty is given up unless taking them all would lose a melody note" (
   (alone, greedy) =
     (propose(floor, distances, tune.melody(), policy), propose(floor, distances, tune, policy))
   is_easy = [alone, greedy].all(
-    it => it.attempts.all((_, attempt) => attempt.miss != :crowded and attempt.steps < 2500)
+    it => it.attempts.all((_, attempt) => attempt.miss != :out_of_steps and attempt.steps < 2500)
   )
   is_harmless = alone.attempts.all((note, attempt) => {
     greedy.attempts.get(note)?.miss is none or alone.misses.has(note)

@@ -7,7 +7,7 @@ import ../rules/show { Show }
 import ../rules/stays { stays_in }
 import ../rules/tile { Tile, neighbors }
 import ../rules/tune { Note }
-import ./dispatch { Miss }
+import ./reasons { Reason }
 
 // How far a robot has got with a delivery. It has to shelve any chime that it takes off the hammer.
 type Leg = fetching | bringing | shelving(Pitch) | done
@@ -29,7 +29,7 @@ type Errand {
 
 // `booked` is a rehearsal of the orders for the earlier notes, whose deliveries have to stand. This
 // doesn't tell a note whose hammers are all taken from one that gave way.
-pub fn true_miss(booked: Show, note: Note) -> Miss? {
+pub fn true_reason(booked: Show, note: Note) -> Reason? {
   Note { beat, pitch } = note
   if booked.rings(beat, pitch) { return none }
   floor = booked.floor

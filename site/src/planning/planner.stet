@@ -3,14 +3,16 @@ import ../rules/floor { Floor }
 import ../rules/pitch { Pitch }
 import ../rules/show { Show }
 import ../rules/tune { Note, Tune }
-import ./dispatch { Miss, Proposal, propose }
+import ./dispatch { Proposal, propose }
 import ./distances { Distances }
 import ./effort { harmony_steps }
-import ./harmony { Harmonies, forgo_harmony, harmonize }
+import ./harmony { Harmonies, harmonize }
 import ./policy { Policy }
+import ./reasons { Reason, explain }
+import ./salvage { give_up_harmony }
 
-// The show decides which notes are clunks. `misses` only adds the planner's reason for each.
-pub data Plan { show: Show, misses: Map<Note, Miss> }
+// The show decides which notes are clunks. `misses` lists them in order, with a reason for each.
+pub data Plan { show: Show, misses: Map<Note, Reason> }
 
 // One policy's plan for a melody.
 type Draft { policy: Policy, proposal: Proposal, show: Show }
@@ -24,12 +26,9 @@ pub fn plan(floor: Floor, tune: Tune) -> Plan {
 
   (distances, melody) = (Distances(floor), tune.melody())
   alone = best_draft(floor, distances, melody)
-  if tune == melody {
-    return Plan { show: alone.show, misses: alone.proposal.misses }
-  }
-
+  if tune == melody { return plan_of(alone.show, distances, alone.proposal) }
   if best_harmony(floor, distances, tune, alone) is some(full) { return full }
-  plan_of(alone.show.with_tune(tune), forgo_harmony(floor, distances, tune, alone.proposal).misses)
+  plan_of(alone.show.with_tune(tune), distances, give_up_harmony(alone.proposal, tune))
 }
 
 // Whatever rings with all the harmony erased also rings with it there.
@@ -41,8 +40,7 @@ pub proof fn harmony_spares_the_melody(floor: Floor, tune: Tune, beat: Int, pitc
   }
 }
 
-// The plan with the fewest clunks, of those that keep the melody. Salvaging has to do better to
-// win.
+// The plan with the fewest clunks, of those that keep the melody. The first wins a tie.
 fn best_harmony(floor: Floor, distances: Distances, tune: Tune, alone: Draft) -> Plan? {
   claim if result is some(kept) {
     kept.show.floor == floor and kept.show.tune == tune and kept.show.rings_all_of(alone.show)
@@ -50,20 +48,26 @@ fn best_harmony(floor: Floor, distances: Distances, tune: Tune, alone: Draft) ->
 
   Harmonies { whole, salvaged } =
     harmonize(floor, distances, tune, alone.policy, alone.proposal, harmony_steps)
-  first = plan_if_melody_kept(floor, tune, whole, alone.show)
+  first = plan_if_melody_kept(floor, distances, tune, whole, alone.show)
   proposal = salvaged else return first
-  second = plan_if_melody_kept(floor, tune, proposal, alone.show) else return first
+  second = plan_if_melody_kept(floor, distances, tune, proposal, alone.show) else return first
   if first is some(kept) and kept.show.clunk_count() <= second.show.clunk_count() { return first }
   second
 }
 
-fn plan_if_melody_kept(floor: Floor, tune: Tune, proposal: Proposal, lead: Show) -> Plan? {
+fn plan_if_melody_kept(
+  floor: Floor,
+  distances: Distances,
+  tune: Tune,
+  proposal: Proposal,
+  lead: Show,
+) -> Plan? {
   claim if result is some(kept) {
     kept.show.floor == floor and kept.show.tune == tune and kept.show.rings_all_of(lead)
   }
 
-  full = plan_of(Show(floor, tune, proposal.orders), proposal.misses)
-  if full.show.rings_all_of(lead) { full } else { none }
+  show = Show(floor, tune, proposal.orders)
+  if show.rings_all_of(lead) { plan_of(show, distances, proposal) } else { none }
 }
 
 fn best_draft(floor: Floor, distances: Distances, melody: Tune) -> Draft {
@@ -87,22 +91,9 @@ fn draft_by(floor: Floor, distances: Distances, melody: Tune, policy: Policy) ->
   Draft { policy, show: Show(floor, melody, proposal.orders), proposal }
 }
 
-// Harmony that was left out rings anyway if its chime happens to be up. So only the show can tell
-// which notes need a reason, and whether higher ones have all the hammers.
-fn plan_of(take show: Show, reasons: Map<Note, Miss>) -> Plan {
+fn plan_of(take show: Show, distances: Distances, proposal: Proposal) -> Plan {
   claim result.show == show
 
-  var misses = Map<Note, Miss>()
-  for note in show.clunks() {
-    miss = reasons.get(note) else continue
-    higher =
-      show.cues[note.beat].count(cue => cue is :ring(pitch, _) and Int(pitch) > Int(note.pitch))
-    misses[note] = if miss != :walled_off and higher == show.floor.count(:hammer) {
-      :taken
-    } else {
-      miss
-    }
-  }
-
+  misses = explain(show, distances, proposal.misses)
   Plan { show, misses }
 }

@@ -10,7 +10,7 @@ import ../rules/songbook { Piece }
 const lone_robot = plain_plan.replace("R.R", "R..")
 
 // The reason for each note in turn, or none for one that rings.
-fn Plan.reasons(self) -> List<Miss?> { @show.tune.in_order().map(note => @misses.get(note)) }
+fn Plan.reasons(self) -> List<Reason?> { @show.tune.in_order().map(note => @misses.get(note)) }
 
 test "a chime that's used again stays on its hammer" {
   show = plan(floor_of(lone_robot), tune_of("CC.C", 3)).show
@@ -31,7 +31,7 @@ test "one robot can trade two chimes back and forth without going back to the sh
 test "a gentler tempo, another robot or a nearer shelf each mends a clunk" {
   floor = floor_of(lone_robot)
   tune = tune_of("CDe.", 6)
-  expect plan(floor, tune).reasons() == [none, none, some(Miss.too_late)]
+  expect plan(floor, tune).reasons() == [none, none, some(Reason.too_late)]
 
   expect plan(floor_of(plain_plan), tune).show.clunk_count() == 0
   expect plan(floor_of(lone_robot.replace("EFGABcde", "eFGABcdE")), tune).show.clunk_count() == 0
@@ -41,7 +41,7 @@ test "a gentler tempo, another robot or a nearer shelf each mends a clunk" {
 
 test "a shelf behind a crate is walled off" {
   expect plan(floor_after([:stack(17)]), tune_of("GC..", 6)).reasons()
-    == [some(Miss.walled_off), none]
+    == [some(Reason.walled_off), none]
 }
 
 test "a shelf that cuts the robot off from the hammer isn't taken for a jam" {
@@ -76,7 +76,7 @@ test "a robot tries the other side of a shelf before a note is given up" {
 test "a hammer that was loaded from another room isn't taken for a wall" {
   floor = floor_of("EFGABcdexxxxx xxxxxxxxxxxxx CRHRDxxxxxxxx" + "x".repeat(52))
   expect plan(floor, tune_of("CDE.", 6)).reasons()
-    == [none, some(Miss.occupied), some(Miss.walled_off)]
+    == [none, some(Reason.occupied), some(Reason.walled_off)]
   expect plan(floor, tune_of(".D..", 6)).show.clunk_count() == 0
 }
 
@@ -128,7 +128,7 @@ test "each song has its known clunks at every tempo, from the fastest to the slo
   song = piece.original()
   plans = List.filled_by(10, i => plan(song.floor, Tune { ..song.tune, pace: 3 + i }))
   expect plans.map(it => "{it.show.clunk_count()}").join(" ") == counts
-  expect not plans.any(it => it.reasons().has(Miss.crowded))
+  expect not plans.any(it => it.reasons().has(Reason.crowded))
 }
 
 // The link, every robot's and chime's place at every tick, and the reason for each miss.
@@ -188,17 +188,17 @@ test "Ode to Joy keeps its melody, and most of its harmony rings too" {
   planned = plan_for("{floor_for(:ode)}-(CE)E(DF)(EG)(EG)(DF)(CE)DCCD(CE)(CE)DD.-6")
   clunks = planned.show.clunks()
   expect clunks.size == 2 and not clunks.any(note => planned.show.tune.is_melody(note))
-  expect planned.reasons().has(Miss.gave_way)
+  expect planned.reasons().has(Reason.gave_way)
 }
 
 test "a chord's higher notes get the hammers" {
   expect plan_for("{floor_for(:own)}-(CEGc)...-6").reasons()
-    == [none, none, some(Miss.taken), some(Miss.taken)]
+    == [none, none, some(Reason.taken), some(Reason.taken)]
 }
 
 test "a hammer that no robot can reach isn't said to be taken" {
   walled = "CDEFGABcdexxx R...........x .H..........x" + "x".repeat(51) + "H"
-  expect plan(floor_of(walled), tune_of("(CE)...", 6)).reasons() == [none, some(Miss.gave_way)]
+  expect plan(floor_of(walled), tune_of("(CE)...", 6)).reasons() == [none, some(Reason.gave_way)]
 }
 
 test "a drone stays on its hammer under a moving melody" {
@@ -215,7 +215,7 @@ test "on any floor, harmony costs the melody nothing, and hammers are taken just
   Design { floor, tune } = with_swing(random_chords(seed), is_swung)
   planned = plan(floor, tune)
   lost = plan(floor, with_swing(random_design(seed), is_swung).tune).show.clunks()
-  expect planned.misses.keys() == planned.show.clunks()
+  expect planned.misses.keys() == planned.show.clunks() and not planned.reasons().has(Reason.halted)
   for note, miss in planned.misses {
     cues = planned.show.cues[note.beat]
     higher = cues[..cues.find(:clunk(note.pitch)) else panic("it's a clunk")]
@@ -233,7 +233,7 @@ test "a note that would spoil the last bar gives way, and the harmony between th
   tune = tune_of("(DG)" + "(CG)".repeat(62) + "e", 6)
   planned = plan(floor_of(floor), tune)
   expect planned.misses.keys() == [Note { beat: 0, pitch: :d }]
-  expect planned.misses.values() == [Miss.gave_way]
+  expect planned.misses.values() == [Reason.gave_way]
 }
 
 test "if no harmony can be salvaged, the melody keeps its own plan and the rest is too crowded" {
@@ -248,7 +248,7 @@ test "if no harmony can be salvaged, the melody keeps its own plan and the rest 
 test "at most one generated design with chords in forty has a note that's too crowded" {
   set_time_limit(120s)
   designs = List.filled_by(1000, seed => random_chords(u32(seed)))
-  expect designs.count(it => plan(it.floor, it.tune).misses.values().has(Miss.crowded)) <= 25
+  expect designs.count(it => plan(it.floor, it.tune).misses.values().has(Reason.crowded)) <= 25
 }
 
 // Each has a passage that takes all the harmony's steps.
@@ -314,6 +314,7 @@ test "no design gains a clunk by keeping its harmony at the limit, and many lose
     Design { floor, tune } = random_chords(seed)
     planned = plan(floor, tune)
     expect planned.misses.keys() == planned.show.clunks()
+      and not planned.reasons().has(Reason.halted)
     expect planned.show.clunk_count() <= before
     if planned.show.clunk_count() < before { mended += 1 }
   }
@@ -350,5 +351,5 @@ test "a wall is the reason, even when higher notes have every hammer" {
   floor =
     "xxCx.......xxx.x.D.E.F...xR........G..R.....H.H.....R..A.....e..Rx...B.c.d...xxx.........xx"
   expect plan_for("{floor}-(CDEG)...-6").reasons()
-    == [none, none, some(Miss.taken), some(Miss.walled_off)]
+    == [none, none, some(Reason.taken), some(Reason.walled_off)]
 }

@@ -1,5 +1,6 @@
 // When the steps for harmony run short, this keeps the harmony of an opening that had already been
 // booked, and plays just the melody from there on.
+import ../rules/tune { Tune }
 import ./arranger { Arranger, Checkpoint }
 import ./dispatch { Proposal }
 import ./effort { OutOfSteps }
@@ -30,7 +31,16 @@ fn harmony_in(arranger: Arranger, opening: Checkpoint) -> Int {
 
 // Books the rest of the melody and gives up the rest of the harmony, unless that loses the melody.
 fn finish(edit arranger: Arranger, opening: Checkpoint) -> Proposal? {
-  var bookings = try arranger.book_melody(opening, arranger.notes.size - 1, :own_hammer)
-  arranger.give_up_harmony(edit bookings, opening.next)
-  bookings.proposal()
+  bookings = try arranger.book_melody(opening, arranger.notes.size - 1, :own_hammer)
+  give_up_harmony(bookings.proposal(), arranger.tune, from: opening.next)
+}
+
+// Takes a proposal that has only the melody from the note numbered `from` on, and marks the harmony
+// there as missed.
+pub fn give_up_harmony(take proposal: Proposal, tune: Tune, from: Int = 0) -> Proposal {
+  for note in tune.in_order()[from..] {
+    if not tune.is_melody(note) { proposal.misses[note] = :out_of_steps }
+  }
+
+  proposal
 }

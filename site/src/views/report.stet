@@ -37,14 +37,12 @@ fn verdict() -> Text {
 
 view Misses() {
   <ul class="misses" aria-label="Missed deliveries">
-    for note in workshop.plan.show.clunks() key note {
+    for note, reason in workshop.plan.misses key note {
       <li>
         <button class="plain" on.click={playback.go_to(note.beat)}>
           <b style.color={note.pitch.color}>{note.pitch.label}</b> " "
           <span>{beat_name(note.beat)}</span> " "
-          <span class="muted">
-            {workshop.plan.misses.get(note)?.excuse else "Halted for safety"}
-          </span>
+          <span class="muted">{reason.excuse}</span>
         </button>
       </li>
     }
