@@ -7,6 +7,7 @@ import ./rules/session { Session }
 import ./sound/speaker { Speaker, WebAudio }
 import ./state/adviser
 import ./state/playback
+import ./state/typing
 import ./state/workshop
 import ./views/help { Help }
 import ./views/keys
@@ -34,11 +35,17 @@ claim never uses advice.try_out except [adviser.try_remedy]
 claim never uses adviser.try_remedy except [adviser.best_of]
 
 view Page() {
+  fn press(event: KeyEvent) {
+    typing.notice_key(event)
+    keys.press(event)
+  }
+
+  // A click or an arrow key anywhere on the page interrupts typing.
   <div
     class="app dark"
     role="presentation"
-    on.keydown={keys.press(event)}
-    on.click={workshop.stop_typing()}
+    on.keydown={press(event)}
+    on.click={typing.notice_click()}
   >
     <header>
       <h1>"Chimes " <i>"from the"</i> " Warehouse"</h1>

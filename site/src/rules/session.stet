@@ -11,8 +11,6 @@ pub type Session {
   // Whole ticks from the start of the lead-in, and the share of the next one that has gone by.
   pub readonly tick: Int = 0,
   pub readonly share: F64 = 0.0,
-  // Whether a letter has just been typed on the last beat, so that the next belongs after it.
-  pub readonly has_typed_to_end: Bool = false,
 }
   // The design can't change under a show that's playing or paused partway. Any change stops and
   // rewinds it, since robots would have to jump to join a new plan.
@@ -38,12 +36,7 @@ pub fn Session.adopt(edit self, take design: Design) {
 
   @rewind()
   @pending = none
-  @has_typed_to_end = false
   @settled = design
-}
-
-pub fn Session.set_typed_to_end(edit self, has_typed_to_end: Bool) {
-  @has_typed_to_end = has_typed_to_end
 }
 
 pub fn Session.begin_gesture(edit self, tile: Tile) {

@@ -4,7 +4,6 @@ import storage
 import extra/undo as versions
 import ../planning/planner
 import ../rules/design { Design }
-import ../rules/pitch { Pitch }
 import ../rules/session { Session }
 import ../rules/songbook { Piece }
 import ../rules/stays { stays_in }
@@ -24,6 +23,9 @@ pub live mastered = @saved.value.mastered
 
 pub var piece = @saved.value.last_opened
 pub var session = Session(draft_of(@piece))
+
+// This goes up whenever a design is opened or changed, even if the change leaves it as it was.
+pub var revision = 0
 
 // A piece's steps are good only for the draft that this tab left it at.
 type Past { left_at: Design, steps: versions.History<Design> = versions.History<Design>.new() }
@@ -51,7 +53,7 @@ pub fn open(wanted: Piece) {
   finish_gesture()
   @piece = wanted
   @saved.change(it => it.last_opened = wanted)
-  @session.adopt(draft_of(wanted))
+  adopt(draft_of(wanted))
 }
 
 // Another tab may have saved any of the pieces.
@@ -62,7 +64,7 @@ fn catch_up() {
     }
   }
 
-  if draft_of(@piece) != @settled { @session.adopt(draft_of(@piece)) }
+  if draft_of(@piece) != @settled { adopt(draft_of(@piece)) }
 }
 
 // Makes a change, as one step that can be undone.
@@ -75,18 +77,6 @@ pub fn change(make_change: fn(edit Design)) {
 
   keep(next)
 }
-
-// Returns the beat that the note was written on, or none if the tune has no room for it.
-pub fn type_note(focused_beat: Int, pitch: Pitch) -> Int? {
-  beat = if @session.has_typed_to_end { @design.tune.notes.size } else { focused_beat }
-  tune = try @design.tune.with_typed(beat, pitch)
-  change(design => design.tune = copy tune)
-  @session.set_typed_to_end(beat == tune.notes.size - 1)
-  beat
-}
-
-// The next letter then replaces the beat that has the focus, as it does after any other change.
-pub fn stop_typing() { @session.set_typed_to_end(false) }
 
 // Its key can be pressed during a gesture, which is then a step of its own.
 pub fn toggle_swing() {
@@ -143,8 +133,13 @@ pub fn rewind() { @session.rewind() }
 
 pub fn advance(ticks: F64) -> Int? { @session.advance(ticks) }
 
-fn keep(take next: Design) {
+fn adopt(take next: Design) {
   @session.adopt(next)
+  @revision += 1
+}
+
+fn keep(take next: Design) {
+  adopt(next)
   if edit @pasts.get(@piece) is some(past) { past.left_at = @settled }
   (current, code) = (@piece, @settled.code())
   is_mastered = current.is_mastered_by(@plan.show)

@@ -24,8 +24,6 @@ pub const commands: List<Command<Shortcut>> = [
 var listener = shortcuts.Listener()
 
 pub fn press(event: KeyEvent) {
-  if event.key.starts_with("Arrow") { workshop.stop_typing() }
-
   // An open menu needs Space for its items. A dialog's keys never come here.
   if event.key == " " and document.query_selector("[role=menu]") is not none { return }
 
