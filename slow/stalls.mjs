@@ -1,11 +1,16 @@
 #!/usr/bin/env node
 // Times the page on crowded floors. Run it on an idle machine: stet build && slow/stalls.mjs
 import assert from "node:assert/strict"
+import { readFileSync } from "node:fs"
 import { start } from "./chromium.mjs"
 
+// The planner's tests use these too.
+const listing = readFileSync(new URL("../site/src/planning/hard_designs.txt", import.meta.url), "utf8")
+const hardDesign = name => listing.match(RegExp(`^${name} (.+)$`, "m"))[1]
+
 const knownDesigns = [
-  "A...x.e.......x.xxR.d.....x.DRR..HxH.xECx..xF........x...x............x.xR.xB.R..GH..x....c-dcdeedeeecB.Bddcde.cBBABGGEDDFECEGGAGA..Bc.EFGCCCCDDEDFcBBceeeee-12",
-  "Fe...xx..R.H..cx....R.x.x.x...RRx...x.D......Exxx.R..dx.x.xxR..Bx.G....CA....H...x...xx..x.-FDCCCGGB.BcBAFG..BeeeecABG.CCEBAGGEFFFGFFFDDFDFAFGEDCDCCCCCCCCCD-8",
+  hardDesign("crowded_at_30"),
+  hardDesign("crowded_at_45"),
   // These came of mutating designs to make their plans as slow as possible.
   "Fx...xx..R.H.xcx....R.x...x...RRx.x.x.D......Ex.x.R..dx.x.xeR...x.G....CA.B..H...x...xx..x.-FDCCCGGB.BcBAEG..BeeeecAAG.CCEBAGGEFFFGFFFDDFDFAFGEDGDCCCCcCCCCD-10",
   "...x.x....EBx..Rx...x..Rx.CR.xAH..x....R..Hx....Fx......xd...xGc..xD..R.x.H..R......Hx...xe-.GAAdGG.d.GF.dcEdGA.cCCACDd.FeEDDAAG..AA.EGcdDF.eG..CcCF........-7",
@@ -19,9 +24,9 @@ const chordDesigns = [
   "H.....cH..A.R..x..x...RxG...xd.DE...xe....x.x.x..R.R...x..H....xRB...C.FRx..xxx.x.x...xx...-(CDcd)(DEAe)(DA)(DFAB)(CBce)(CDEd)(DBce)(FGBd)(Fc)(DEFd)(DEBd)(CA)(EB)(CD)(EFAc)(ABce)(CEAe)(CDAd)(De)(DF)(de)(EF)(CAde)(Ce)(GB)(DE)(EFAc)(Ee)(DFce)(DEce)(Cc)(DEGA)(EB)(FGAc)(Bd)(Gc)(EFGA)(EG)(EABc)(DEcd)(Gd)(DFAc)(CEAd)(DF)(DEFd)(EBde)(Dcde)(GB)(Dc)(EFAB)(FB)(Gc)(CGBd)(CFAc)..(CGBc)(DEFe)(GB)(DBde)(Ac)(CG)(CB).-11",
   ".x..dDx...xx.xHx......x....Hx...x.R.....F.R.x.BCR...........AR.G.x.x.R.xEe.x...HxRxc..x..x.-(AB)(CFAe)(Ce)(cd)(CFBd)(Gcde)(Gd)(Ae)(EBce)(Dd)(DA)(Ee)(GB)(Dd)(ce)(Ecde)(FGBe)(CDEB)(DB)(DEBd)(CEGB)(DEde)(EFGd)(Gcde)(CAce)(DA)(CGAc)(DFcd)(DEde)(CFBd)(DE)(CEAB)(CFAc)(DBde)(DGde)(CEBd)(CDEe).(DEFB)(DEFe)(CDAd)(Fd)(Ed)(CDAc)(FGde)(Cc)(DABc)(DEAc)(EFGc)(CEFG)(Dd)(Bd)(CEFe)(DEGd)(CFGB)(EGBd)(Cd)(FGcd)(FA)(EGde)(Cd)(CG)(DEde)(Fd)-8",
   // These run out of steps, and have their harmony salvaged.
-  "C.A.........x......x.....xD.B...x...H..............RE.c...x...H........x..H.R.F.G.d.e.H.RRx-(CD)C.CCCCC(CD)(FA)(Ec)(CA)(Ce)(FBe).(Fce)(ce)(CFe)(Be)(Ce)(CFc)(Fcd)(Gc)(CGA)(Cce)(Cd)(Fde)(CA)(EA)(CA)(EFA)(FA)(DGB)(Ad)(Gce)(Ge)(Ge)(Bc)(Be)(Ee)(DAe)(DGe)(ce).(Ac)(Be)(Ccd)(FGe)(de)(Bc)(DGe)(EA)(DB).(AB)(DG)(EF)(CD)CC(CD)C(FG)(CDE)-3",
-  "R..HHAR...x..H..DxB....xx...x.C.x...R.xR....xx..c.........x.e...xxG.xF.R.....dx....E.R.x...-.(CDE)CCCC..C(DEG)C(CE)(CEF)(EF)(CBc)(CBc)(EAd)(Fce)(Ccd)(DBc).(De)(DEd)(GB)(CDG)(FGA)(DG)(DEF)(DBc)(Ae)(CFd)(De)(FBe)(Ge)(Ce).(EFd).(CGe)(GAe)(DGA)(EF)(DEF)(DE)CC(CD)(CDE)(DEB)(EFA)(DGc)(EGc)(EGA).(CEF)(EFG)CCC(CDE)(DEF)(CE)(CEF).-12",
-  "R..HHAR...x..H..DxB....xx...x.C.x...R.xR....xx..c.........x.e...xxG.xF.R.....dx....E.R.x...-.(Cc)..(Ce)(EA)(EB)(DB)(FA)(CG)(EA)(CG).CCCCCC(CD)C(CD)C(CD)CCC(CD)(EA)(CA)..(CA)(GB)(FG)(EA)(CF)(DF)(CD).(EG)(EF)(CD)(GA)(CA)(Ac)(GB)(Cd)(Bd).(Gc)(Dd)(GB)(CE)(AB)(CE)(CD)CCCC(DE)(DF)(CD)-12",
+  hardDesign("hard_passage_at_120"),
+  hardDesign("hard_passage_at_30"),
+  hardDesign("fragile_last_note"),
 ]
 
 // The longest and slowest tune, with every robot and hammer, among enough crates to jam them.

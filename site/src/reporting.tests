@@ -1,6 +1,7 @@
 import test_tabs { BrowserTab, becomes_true, css, open_tab, role, wait }
 import ./driver { FakeSpeaker, drag, heard, is_at, score, two_errands }
-import ./rules/samples { crowded_codes, random_design }
+import ./planning/hard_designs { Hard }
+import ./rules/samples { random_design }
 import ./rules/songbook { Piece }
 import ./sound/speaker { Speaker }
 
@@ -144,7 +145,7 @@ test "each robot takes a bow over the distance that it drives" {
 
 test "a note that the planner gave up is marked like any other, also after a reload" {
   set_time_limit(120s)
-  tab = open_tab("/#{crowded_codes[0]}")
+  tab = open_tab("/#{Hard.crowded_at_30.design().code()}")
   misses = tab.texts(css(".misses li"))
   expect misses.any(miss => miss.ends_with("Too crowded to work out"))
   expect misses.size == 19 and tab.count(css(".cell.clunk")) == 19

@@ -1,12 +1,13 @@
 import random
 import ../rules/design { Design }
 import ../rules/samples {
-  crowded_codes, design_of, floor_after, random_chords, random_design, tune_of, with_swing,
+  design_of, floor_after, random_chords, random_design, tune_of, with_swing,
 }
 import ../rules/show { Show }
 import ../rules/songbook { Piece }
 import ../rules/tune { Pace }
 import ./effort { plenty }
+import ./hard_designs { Hard }
 import ./plain_search { true_reason }
 import ./reasons { Reason, is_walled_off, reason_for }
 
@@ -79,7 +80,7 @@ test "the generated floors and a crowded one have every kind of miss that a melo
     for miss in checked_misses(random_design(u32(seed)), :keep_soonest) { seen.add(miss) }
   }
 
-  for miss in checked_misses(design_of(crowded_codes[0]), :keep_soonest) { seen.add(miss) }
+  for miss in checked_misses(Hard.crowded_at_30.design(), :keep_soonest) { seen.add(miss) }
   expect seen == Set.of(Reason.all.filter(miss => miss is not :halted | :taken | :gave_way))
 }
 
@@ -155,6 +156,6 @@ test "the limit adds a clunk to at most one generated design in a hundred" {
 }
 
 test "the crowded floors have as many clunks as they would with no limit" {
-  (code, clunks) = each((crowded_codes[0], 19), (crowded_codes[1], 43))
-  expect clunks_with(design_of(code), each(true, false)) == clunks
+  (hard, clunks) = each((Hard.crowded_at_30, 19), (Hard.crowded_at_45, 43))
+  expect clunks_with(hard.design(), each(true, false)) == clunks
 }

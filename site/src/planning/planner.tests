@@ -2,10 +2,10 @@ import codec
 import sha256
 import ../rules/design { Design }
 import ../rules/samples {
-  crowded_codes, design_of, floor_after, floor_of, plain_plan, random_chords, random_design,
-  tune_of, with_swing,
+  design_of, floor_after, floor_of, plain_plan, random_chords, random_design, tune_of, with_swing,
 }
 import ../rules/songbook { Piece }
+import ./hard_designs { Hard }
 
 const lone_robot = plain_plan.replace("R.R", "R..")
 
@@ -155,7 +155,7 @@ test "a tune without chords has the link and the show that it had before there w
   designs = [Piece.ode, Piece.twinkle, Piece.quarters, Piece.syne, Piece.canon].map(
     it => it.original()
   )[..]
-    + crowded_codes.map(design_of)
+    + [Hard.crowded_at_30.design(), Hard.crowded_at_45.design()]
     + List.filled_by(500, seed => random_design(u32(seed)))
   expect codec.hex(sha256.sha256(designs.map(transcript_of).join("\n")))
     == "c4f586747aa80b03537fa21ac468b5b704753b4581b6ce7ecb11903ebdf43641"
@@ -171,28 +171,25 @@ test "a tune with chords has the link and the show that it had before there was 
     == "92ed1f4f2266adf85a939e2eac374a61786b26249ed501dd0569a6b725972288"
 }
 
-fn plan_for(code: Str) -> Plan {
-  design = design_of(code)
-  plan(design.floor, design.tune)
-}
+fn plan_for(design: Design) -> Plan { plan(design.floor, design.tune) }
 
 fn floor_for(piece: Piece) -> Text { piece.original().floor.letters() }
 
 test "three hammers ring four triads" {
   floor = floor_for(:own).replace(".H.H..", "H.H.H.")
-  show = plan_for("{floor}-(CEG).(CFA).(DGB).(EGc).-6").show
+  show = plan_for(design_of("{floor}-(CEG).(CFA).(DGB).(EGc).-6")).show
   expect show.floor.count(:hammer) == 3 and show.tune.note_count() == 12 and show.clunk_count() == 0
 }
 
 test "Ode to Joy keeps its melody, and most of its harmony rings too" {
-  planned = plan_for("{floor_for(:ode)}-(CE)E(DF)(EG)(EG)(DF)(CE)DCCD(CE)(CE)DD.-6")
+  planned = plan_for(design_of("{floor_for(:ode)}-(CE)E(DF)(EG)(EG)(DF)(CE)DCCD(CE)(CE)DD.-6"))
   clunks = planned.show.clunks()
   expect clunks.size == 2 and not clunks.any(note => planned.show.tune.is_melody(note))
   expect planned.reasons().has(Reason.gave_way)
 }
 
 test "a chord's higher notes get the hammers" {
-  expect plan_for("{floor_for(:own)}-(CEGc)...-6").reasons()
+  expect plan_for(design_of("{floor_for(:own)}-(CEGc)...-6")).reasons()
     == [none, none, some(Reason.taken), some(Reason.taken)]
 }
 
@@ -202,7 +199,7 @@ test "a hammer that no robot can reach isn't said to be taken" {
 }
 
 test "a drone stays on its hammer under a moving melody" {
-  show = plan_for("{floor_for(:own)}-(CE)(CF)(CG)(CA)(CG)(CF)(CE)(CD)-9").show
+  show = plan_for(design_of("{floor_for(:own)}-(CE)(CF)(CG)(CA)(CG)(CF)(CE)(CD)-9")).show
   expect show.clunk_count() == 0
   expect Set.of(show.scenes[24..=87].map(scene => scene.place_of(:c))).size == 1
 }
@@ -251,29 +248,10 @@ test "at most one generated design with chords in forty has a note that's too cr
   expect designs.count(it => plan(it.floor, it.tune).misses.values().has(Reason.crowded)) <= 25
 }
 
-// Each has a passage that takes all the harmony's steps.
-const hard_codes: List<Text> = [
-  "C.A.........x......x.....xD.B...x...H..............RE.c...x...H........x..H.R.F.G.d.e.H.RRx"
-    + "-(CD)C.CCCCC(CD)(FA)(Ec)(CA)(Ce)(FBe).(Fce)(ce)(CFe)(Be)(Ce)(CFc)(Fcd)(Gc)(CGA)(Cce)(Cd)"
-    + "(Fde)(CA)(EA)(CA)(EFA)(FA)(DGB)(Ad)(Gce)(Ge)(Ge)(Bc)(Be)(Ee)(DAe)(DGe)(ce).(Ac)(Be)(Ccd)"
-    + "(FGe)(de)(Bc)(DGe)(EA)(DB).(AB)(DG)(EF)(CD)CC(CD)C(FG)(CDE)-3",
-  "R..HHAR...x..H..DxB....xx...x.C.x...R.xR....xx..c.........x.e...xxG.xF.R.....dx....E.R.x..."
-    + "-.(CDE)CCCC..C(DEG)C(CE)(CEF)(EF)(CBc)(CBc)(EAd)(Fce)(Ccd)(DBc).(De)(DEd)(GB)(CDG)(FGA)"
-    + "(DG)(DEF)(DBc)(Ae)(CFd)(De)(FBe)(Ge)(Ce).(EFd).(CGe)(GAe)(DGA)(EF)(DEF)(DE)CC(CD)(CDE)"
-    + "(DEB)(EFA)(DGc)(EGc)(EGA).(CEF)(EFG)CCC(CDE)(DEF)(CE)(CEF).-12",
-  "R..HHAR...x..H..DxB....xx...x.C.x...R.xR....xx..c.........x.e...xxG.xF.R.....dx....E.R.x..."
-    + "-.(Cc)..(Ce)(EA)(EB)(DB)(FA)(CG)(EA)(CG).CCCCCC(CD)C(CD)C(CD)CCC(CD)(EA)(CA)..(CA)(GB)(FG)"
-    + "(EA)(CF)(DF)(CD).(EG)(EF)(CD)(GA)(CA)(Ac)(GB)(Cd)(Bd).(Gc)(Dd)(GB)(CE)(AB)(CE)(CD)CCCC(DE)"
-    + "(DF)(CD)-12",
-  "C.A.........x......x.....xD.B...x...H..............RE.c...x...H........x..H.R.F.G.d.e.H.RRx"
-    + "-EF..C(EF)CCCE(Ce)(EG)(DF)(CD).D.EG(DE)(CEF)(Bd)(DCE)(CE)(EA)(CE)(DGA)(CDE)(CD)(EFB)d."
-    + "(CFG)D(CE)(CF)(CDG)(de)(DF)(GB).(AB)(Cd)FF(DFGB)C.(DAB).(EB)B(Cc)(DGd)D.-3",
-]
-
 test "a hard passage doesn't cost the harmony of the whole tune" {
   set_time_limit(120s)
-  (code, most_clunks) = each((hard_codes[0], 35), (hard_codes[1], 50))
-  planned = plan_for(code)
+  (hard, most_clunks) = each((Hard.hard_passage_at_120, 35), (Hard.hard_passage_at_30, 50))
+  planned = plan_for(hard.design())
   expect planned.show.melody_clunk_count() == 1
   expect planned.show.clunk_count() <= most_clunks
   expect not planned.misses.any((note, miss) => note.beat < 8 and miss == :crowded)
@@ -281,15 +259,15 @@ test "a hard passage doesn't cost the harmony of the whole tune" {
 
 test "some harmony rings, though nearly any of it would cost the melody its last note" {
   set_time_limit(120s)
-  show = plan_for(hard_codes[2]).show
+  show = plan_for(Hard.fragile_last_note.design()).show
   expect show.melody_clunk_count() == 0
   expect show.clunk_count() < 41
 }
 
-// The search has gone back to the third bar by then. With no harmony booked, there are 26 clunks.
+// With no harmony booked, there are 26 clunks.
 test "harmony is kept that had been fitted in and taken back when the steps ran out" {
   set_time_limit(120s)
-  expect plan_for(hard_codes[3]).show.clunk_count() <= 17
+  expect plan_for(Hard.long_way_back.design()).show.clunk_count() <= 17
 }
 
 // Seeds, and their clunks from when the planner kept nothing at its limit. These are all below
@@ -324,16 +302,16 @@ test "no design gains a clunk by keeping its harmony at the limit, and many lose
 
 test "each hard design has its known clunks, and so many of them are too crowded" {
   set_time_limit(120s)
-  (code, is_swung, clunks, crowded) = each(
-    (hard_codes[0], false, 24, 14),
-    (hard_codes[1], false, 43, 20),
-    (hard_codes[2], false, 40, 40),
-    (hard_codes[0], true, 28, 23),
-    (hard_codes[1], true, 51, 20),
-    (hard_codes[2], true, 40, 40),
+  (hard, is_swung, clunks, crowded) = each(
+    (Hard.hard_passage_at_120, false, 24, 14),
+    (Hard.hard_passage_at_30, false, 43, 20),
+    (Hard.fragile_last_note, false, 40, 40),
+    (Hard.hard_passage_at_120, true, 28, 23),
+    (Hard.hard_passage_at_30, true, 51, 20),
+    (Hard.fragile_last_note, true, 40, 40),
   )
 
-  Design { floor, tune } = with_swing(design_of(code), is_swung)
+  Design { floor, tune } = with_swing(hard.design(), is_swung)
   planned = plan(floor, tune)
   expect planned.show.clunk_count() == clunks
   expect planned.misses.count((_, miss) => miss == :crowded) == crowded
@@ -341,7 +319,9 @@ test "each hard design has its known clunks, and so many of them are too crowded
 
 test "tunes whose harmony is salvaged keep their links, shows and reasons" {
   set_time_limit(120s)
-  straight = hard_codes[..3].map(design_of)
+  straight = [Hard.hard_passage_at_120, Hard.hard_passage_at_30, Hard.fragile_last_note][..].map(
+    it => it.design()
+  )
   designs = straight + straight.map(it => with_swing(it, true)) + [random_chords(80)]
   expect codec.hex(sha256.sha256(designs.map(transcript_of).join("\n")))
     == "7e9e613ce0c2fb6b2cd1e9940d8fbd3ce88745b820022a02e926a18479cd0805"
@@ -350,6 +330,6 @@ test "tunes whose harmony is salvaged keep their links, shows and reasons" {
 test "a wall is the reason, even when higher notes have every hammer" {
   floor =
     "xxCx.......xxx.x.D.E.F...xR........G..R.....H.H.....R..A.....e..Rx...B.c.d...xxx.........xx"
-  expect plan_for("{floor}-(CDEG)...-6").reasons()
+  expect plan_for(design_of("{floor}-(CDEG)...-6")).reasons()
     == [none, none, some(Reason.taken), some(Reason.walled_off)]
 }

@@ -77,14 +77,6 @@ pub fn floor_after(edits: [Edit]) -> Floor {
   floor
 }
 
-// Long, slow tunes among parked robots, whose trips are very hard to rule out.
-pub const crowded_codes: List<Text> = [
-  "A...x.e.......x.xxR.d.....x.DRR..HxH.xECx..xF........x...x............x.xR.xB.R..GH..x....c"
-    + "-dcdeedeeecB.Bddcde.cBBABGGEDDFECEGGAGA..Bc.EFGCCCCDDEDFcBBceeeee-12",
-  "Fe...xx..R.H..cx....R.x.x.x...RRx...x.D......Exxx.R..dx.x.xxR..Bx.G....CA....H...x...xx..x."
-    + "-FDCCCGGB.BcBAFG..BeeeecABG.CCEBAGGEFFFGFFFDDFDFAFGEDCDCCCCCCCCCD-8",
-]
-
 // What these clicks would leave on one beat.
 pub fn chord_after(clicks: [Pitch]) -> Chord {
   var chord = Chord(none)
