@@ -1,5 +1,6 @@
 import test_tabs { BrowserTab, css, open_blank_tab, open_tab, wait }
-import ./driver { is_at, studio }
+import ./driver { is_at }
+import ./rules/samples { studio }
 import ./rules/songbook { Piece }
 
 with test_tabs

@@ -11,13 +11,6 @@ import ./sound/speaker { Speaker }
 pub const two_errands =
   "/#CxxxxxxxDxxxx" + "R...HxxxR.HxR" + "x".repeat(52) + "EFGABcdexxxxx-CD..-6"
 
-// The floor of a blank Your tune, and the same with G's shelf walled in.
-pub const studio =
-  "xx.........xxx...D.E.F...xR..C.....G..R.....H.H.....R..A.....e..Rx...B.c.d...xxx.........xx"
-
-pub const walled_g =
-  "xxGx.......xxx.x.D.E.F...xR..C........R.....H.H.....R..A.....e..Rx...B.c.d...xxx.........xx"
-
 // The transform of something that's drawn in the middle of a tile.
 pub fn spot(column: Int, row: Int) -> Text { "translate({46 + 60 * column}.0 {46 + 60 * row}.0)" }
 

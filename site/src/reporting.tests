@@ -1,7 +1,7 @@
 import test_tabs { BrowserTab, becomes_true, css, open_tab, role, wait }
 import ./driver { FakeSpeaker, drag, heard, is_at, score, two_errands }
 import ./planning/hard_designs { Hard }
-import ./rules/samples { random_design }
+import ./rules/samples { random_design, walled_c }
 import ./rules/songbook { Piece }
 import ./sound/speaker { Speaker }
 
@@ -218,8 +218,6 @@ test "a floor with no empty tile takes no more equipment, and is offered none" {
 }
 
 test "a chord's misses are listed from high to low, each with its own reason" {
-  floor =
-    "xxCx.......xxx.x.D.E.F...xR........G..R.....H.H.....R..A.....e..Rx...B.c.d...xxx.........xx"
-  expect open_tab("/#{floor}-(CDEG)...-6").texts(css(".misses li"))
+  expect open_tab("/#{walled_c}-(CDEG)...-6").texts(css(".misses li"))
     == ["D bar 1, beat 1 Every hammer is taken", "C bar 1, beat 1 No aisle leads there"]
 }

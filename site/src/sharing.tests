@@ -1,5 +1,6 @@
 import test_tabs { css, open_tab }
-import ./driver { FakeSpeaker, design_in, score, studio, walled_g }
+import ./driver { FakeSpeaker, design_in, score }
+import ./rules/samples { studio, walled_g }
 import ./rules/songbook { Piece }
 import ./sound/speaker { Speaker }
 

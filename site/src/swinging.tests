@@ -1,5 +1,6 @@
 import test_tabs { BrowserTab, css, open_tab, role, wait }
-import ./driver { FakeSpeaker, design_in, heard, is_at, studio, walled_g }
+import ./driver { FakeSpeaker, design_in, heard, is_at }
+import ./rules/samples { studio, walled_g }
 import ./sound/speaker { Speaker }
 
 with test_tabs, Speaker = FakeSpeaker {}

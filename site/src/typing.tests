@@ -1,6 +1,7 @@
 import random
 import test_tabs { BrowserTab, css, open_tab, wait }
-import ./driver { FakeSpeaker, design_in, heard, score, studio }
+import ./driver { FakeSpeaker, design_in, heard, score }
+import ./rules/samples { studio }
 import ./sound/speaker { Speaker }
 
 with test_tabs, Speaker = FakeSpeaker {}

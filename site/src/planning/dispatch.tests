@@ -8,6 +8,7 @@ import ../rules/songbook { Piece }
 import ../rules/tune { Pace }
 import ./effort { plenty }
 import ./hard_designs { Hard }
+import ./helpers { expect_orders_carried_out }
 import ./plain_search { true_reason }
 import ./reasons { Reason, is_walled_off, reason_for }
 
@@ -50,6 +51,45 @@ fn checked_misses(design: Design, policy: Policy) -> List<Reason> {
   }
 
   reported.map((note, miss) => bookings.reason(note, miss))
+}
+
+// The clunks of the better policy, with the limit on steps or without it.
+fn clunks_with(design: Design, has_limit: Bool) -> Int {
+  Design { floor, tune } = design
+  distances = Distances(floor)
+  counts = Policy.all.map(policy => {
+    if has_limit { return propose(floor, distances, tune, policy).misses.size }
+    var bookings = Bookings(floor, distances)
+    for note in tune.in_order() { _ = bookings.provide_by(tune, note, policy) }
+    bookings.misses.size
+  })
+
+  min(counts[0], counts[1])
+}
+
+fn expect_promises_kept(design: Design, policy: Policy) {
+  Design { floor, tune } = design
+  proposal = propose(floor, Distances(floor), tune, policy)
+  show = Show(floor, tune, proposal.orders)
+  expect proposal.misses.keys() == show.clunks()
+  expect_orders_carried_out(show, proposal.orders)
+}
+
+test "on any floor, every order is carried out and just the promised notes ring" (
+  seed: u32,
+  policy: Policy,
+  is_swung: Bool,
+) {
+  set_time_limit(120s)
+  expect_promises_kept(with_swing(random_design(seed), is_swung), policy)
+}
+
+// G is jammed for bar 2, beat 4. But once the next note's robot has set off, the way is clear, and
+// G is brought for bar 3 with time to spare.
+test "a note isn't missed if its chime comes early for a later one" (policy: Policy) {
+  floor =
+    "...eA....R..G.....xx.......xE..c.F.....dR......H....x.....DB.......R...R.....HR.x....CR...."
+  expect_promises_kept(design_of("{floor}-dededcdGEGGdBcAG-9"), policy)
 }
 
 test "on any floor, a note is missed only if no robot can bring it or the steps ran out, and says which" (
@@ -133,20 +173,6 @@ test "wherever a search is cut short, the other reasons stay true and the promis
   for note in notes {
     expect cues[note.beat].has(:clunk(note.pitch)) == bookings.misses.has(note)
   }
-}
-
-// The clunks of the better policy, with the limit on steps or without it.
-fn clunks_with(design: Design, has_limit: Bool) -> Int {
-  Design { floor, tune } = design
-  distances = Distances(floor)
-  counts = Policy.all.map(policy => {
-    if has_limit { return propose(floor, distances, tune, policy).misses.size }
-    var bookings = Bookings(floor, distances)
-    for note in tune.in_order() { _ = bookings.provide_by(tune, note, policy) }
-    bookings.misses.size
-  })
-
-  min(counts[0], counts[1])
 }
 
 test "the limit adds a clunk to at most one generated design in a hundred" {

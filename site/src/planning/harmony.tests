@@ -4,6 +4,7 @@ import ../rules/samples { chord_after, random_chords, with_swing }
 import ../rules/show { Show }
 import ./dispatch { propose }
 import ./effort { harmony_steps, plenty, steps_per_note }
+import ./helpers { expect_orders_carried_out }
 import ./plain_search { is_walled_off }
 import ./reasons { explain }
 
@@ -29,10 +30,16 @@ fn expect_true_to_its_word(design: Design, alone: Proposal, proposal: Proposal) 
     expect reason != :gave_way or not tune.is_melody(note)
   }
 
-  for tick in 0..show.last_tick() {
-    orders = proposal.orders.map(list => list.get(tick) else :wait)
-    expect show.scenes[tick].after(floor, orders) == show.scenes[tick + 1]
+  expect_orders_carried_out(show, proposal.orders)
+}
+
+// The melody is E′ on every beat. Once that's up, no harmony can harm it.
+fn under_a_drone(take design: Design) -> Design {
+  for edit chord in design.tune.notes {
+    chord = chord_after([Pitch.high_e] + chord.pitches.filter(pitch => pitch != :high_e))
   }
+
+  design
 }
 
 test "on any floor, the melody is kept, every order is carried out and each clunk has a reason" (
@@ -47,15 +54,6 @@ test "on any floor, the melody is kept, every order is carried out and each clun
 test "that holds wherever the steps run out" (seed: u32, policy: Policy) {
   set_time_limit(120s)
   expect_melody_kept(random_chords(seed), policy, Int(seed % 5000))
-}
-
-// The melody is E′ on every beat. Once that's up, no harmony can harm it.
-fn under_a_drone(take design: Design) -> Design {
-  for edit chord in design.tune.notes {
-    chord = chord_after([Pitch.high_e] + chord.pitches.filter(pitch => pitch != :high_e))
-  }
-
-  design
 }
 
 test "wherever the steps run out, harmless harmony that was booked before then still rings" (

@@ -60,6 +60,20 @@ pub const plain_plan = """
   ............x
   """
 
+// C's shelf is beside the robot and close to the hammer, but the aisle between them is 24 tiles.
+pub const long_way_round =
+  ".........RC.H .xxxxxxxxxx.x ............x DEFGABcdexxxx" + "x".repeat(39)
+
+// The floor of a blank Your tune, and the same with C's or G's shelf walled in.
+pub const studio =
+  "xx.........xxx...D.E.F...xR..C.....G..R.....H.H.....R..A.....e..Rx...B.c.d...xxx.........xx"
+
+pub const walled_c =
+  "xxCx.......xxx.x.D.E.F...xR........G..R.....H.H.....R..A.....e..Rx...B.c.d...xxx.........xx"
+
+pub const walled_g =
+  "xxGx.......xxx.x.D.E.F...xR..C........R.....H.H.....R..A.....e..Rx...B.c.d...xxx.........xx"
+
 pub type Edit = swap(Tile, Tile) | stack(Tile) | clear(Tile) | add(Equipment) | remove(Equipment)
 
 pub fn floor_after(edits: [Edit]) -> Floor {
