@@ -1,5 +1,5 @@
-import test_tabs { BrowserTab, css, open_blank_tab, open_tab, wait }
-import ./driver { is_at }
+import test_tabs { BrowserTab, css, open_tab, wait }
+import ./driver { is_at, open_window }
 import ./rules/samples { studio }
 import ./rules/songbook { Piece }
 
@@ -25,9 +25,7 @@ test "the page fits a phone, a tablet and a laptop" {
 
 test "the settings fit their panel, with a mouse or a touch screen" {
   set_time_limit(120s)
-  tab = open_blank_tab()
-  if each(false, true) { tab.add_touch_screen() }
-  tab.visit("/")
+  tab = open_window(320, 800, has_touch: each(false, true))
   for (width, height) in [(320, 800), (360, 800), (390, 800), (850, 800), (1366, 650)] {
     tab.resize(width, height)
     expect not tab.overflows_horizontally(css(".settings, .timing, .stepper"))
@@ -43,15 +41,14 @@ fn shows_whole_tab(tab: BrowserTab, title: Str) -> Bool {
 
 test "on a phone, a link's tab and the Swing switch show, also after a reload" {
   set_time_limit(120s)
-  tab = open_blank_tab()
-  if each(false, true) { tab.add_touch_screen() }
-  tab.resize(390, 800)
-  if each(false, true) {
-    tab.visit("/")
+  link = "/#{studio}-CGCGCGCG-6"
+  address = each(link, "/")
+  tab = open_window(390, 800, has_touch: each(false, true), address: address)
+  if address != link {
     expect shows_whole_tab(tab, "Ode to Joy") and not shows_whole_tab(tab, "Your tune")
+    tab.visit(link)
   }
 
-  tab.visit("/#{studio}-CGCGCGCG-6")
   expect shows_whole_tab(tab, "Your tune")
   tab.reload()
   expect shows_whole_tab(tab, "Your tune")

@@ -1,5 +1,5 @@
 import test_tabs { css, open_tab }
-import ./driver { FakeSpeaker, arpeggio, design_in, score, write_arpeggio }
+import ./driver { FakeSpeaker, Settings, arpeggio, design_in, score, settings_in, write_arpeggio }
 import ./rules/chord { rest }
 import ./rules/songbook { Piece }
 import ./sound/speaker { Speaker }
@@ -87,5 +87,6 @@ test "what another tab writes while the question is up comes back with Undo" {
   for button in ["Slower", "More", "Start this piece over"] { tab.click(button) }
   other.click("Add a robot")
   for button in ["Start over", "Undo"] { tab.click(button) }
-  expect other.texts(css(".stepper b")) == ["72", "3", "8", "2"] and tab.is_disabled("Undo")
+  expect settings_in(other) == Settings { tempo: 72, robots: 3, bars: 8, hammers: 2 }
+  expect tab.is_disabled("Undo")
 }

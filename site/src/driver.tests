@@ -1,5 +1,5 @@
 // Steps and questions that the page tests share.
-import test_tabs { BrowserTab, css }
+import test_tabs { BrowserTab, css, open_blank_tab }
 import ./rules/design { Design }
 import ./rules/samples { design_of }
 import ./rules/show { Cue }
@@ -10,6 +10,29 @@ import ./sound/speaker { Speaker }
 // another takes D one tile, and a third is walled in.
 pub const two_errands =
   "/#CxxxxxxxDxxxx" + "R...HxxxR.HxR" + "x".repeat(52) + "EFGABcdexxxxx-CD..-6"
+
+// A touch screen has to be added before the page loads.
+pub fn open_window(
+  width: Int,
+  height: Int,
+  has_touch: Bool = false,
+  address: Str = "/",
+) -> BrowserTab {
+  tab = open_blank_tab()
+  if has_touch { tab.add_touch_screen() }
+  tab.resize(width, height)
+  tab.visit(address)
+  tab
+}
+
+pub data Settings { tempo: Int, robots: Int, bars: Int, hammers: Int }
+
+pub fn settings_in(tab: BrowserTab) -> Settings {
+  [tempo, robots, bars, hammers] = tab.texts(css(".stepper b"))
+      .map(text => text.to_int() else panic("not a number: {text}"))
+    else panic("there are four settings")
+  Settings { tempo, robots, bars, hammers }
+}
 
 // The transform of something that's drawn in the middle of a tile.
 pub fn spot(column: Int, row: Int) -> Text { "translate({46 + 60 * column}.0 {46 + 60 * row}.0)" }

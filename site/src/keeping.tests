@@ -1,5 +1,5 @@
 import test_tabs { BrowserTab, css, open_blank_tab, open_tab, role, wait }
-import ./driver { FakeSpeaker, drag, score }
+import ./driver { FakeSpeaker, Settings, drag, score, settings_in }
 import ./rules/songbook { Piece }
 import ./sound/speaker { Speaker }
 
@@ -14,7 +14,7 @@ test "each piece keeps its own changes, through a reload" {
   tab.reload()
   expect score(tab) == ".G.............."
   tab.click("Ode to Joy")
-  expect tab.texts(css(".stepper b")) == ["90", "3", "8", "2"]
+  expect settings_in(tab) == Settings { tempo: 90, robots: 3, bars: 8, hammers: 2 }
 }
 
 test "a better floor earns a lasting star, and another robot doesn't" {
@@ -66,7 +66,7 @@ test "a floor isn't said to ring the song at a tempo at which it clunks" {
   tab = open_ode(floor, 3)
   expect tab.has_text(css(".challenge.met"), "at tempo 120")
   tab.click("Slower")
-  expect tab.texts(css(".stepper b"))[0] == "90" and tab.is_visible("1 clunk")
+  expect settings_in(tab).tempo == 90 and tab.is_visible("1 clunk")
 }
 
 test "however a challenge is met, the page names the settings that met it" {
@@ -74,7 +74,7 @@ test "however a challenge is met, the page names the settings that met it" {
     ".x.x.F.C.....d...H..H.....x......G.R......A..D.......E.......c....B.x..R...............e..."
   tab = open_ode(floor, 4)
   tab.click(each("Faster", "Remove a robot", "Remove a hammer"))
-  [tempo, robots, _, hammers] = tab.texts(css(".stepper b")) else panic("there are four settings")
+  Settings { tempo, robots, hammers, .. } = settings_in(tab)
   named = tab.texts(css(".challenge.met"))[0].words().list().filter(it => it.to_int() is not none)
   expect named.join(" ") == "{tempo} {robots} {hammers}"
 }
@@ -88,14 +88,14 @@ test "two tabs keep each other's work, and one interrupts the other only for the
   expect first.texts(role(:timer)) == ["Music in 4…"]
   first.click("Canon")
   first.click("Slower")
-  expect second.texts(css(".stepper b")) == ["72", "2", "7", "3"]
+  expect settings_in(second) == Settings { tempo: 72, robots: 2, bars: 7, hammers: 3 }
 }
 
 test "a damaged draft gives way to the original" {
   tab = open_blank_tab()
   tab.store(:local, "workshop", `{"last_opened":"canon","drafts":[["canon","RRR-CDEF-1"]]}`)
   tab.visit("/")
-  expect tab.texts(css(".stepper b")) == ["90", "2", "7", "2"]
+  expect settings_in(tab) == Settings { tempo: 90, robots: 2, bars: 7, hammers: 2 }
 }
 
 test "the page goes on working when nothing can be saved" {

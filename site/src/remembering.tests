@@ -1,21 +1,18 @@
 // Random edits, undos and changes of piece in two tabs, against a plain model of what each tab can
 // take back.
 import random
-import test_tabs { BrowserTab, css, open_tab }
+import test_tabs { BrowserTab, open_tab }
+import ./driver { Settings, settings_in }
 import ./rules/songbook { Piece }
 
 with test_tabs
 
 const pieces: List<Piece> = [:own, :quarters]
 
-// A design is known by its tempo and its numbers of robots, bars and hammers.
-type Settings = List<Text>
-
+// A design is known by its settings.
 type Steps { to_undo: List<Settings> = [], to_redo: List<Settings> = [] }
 
 type Player { tab: BrowserTab, piece: Piece = :own, steps: Map<Piece, Steps> = Map() }
-
-fn settings_in(tab: BrowserTab) -> Settings { tab.texts(css(".stepper b")) }
 
 // Presses a button for a player, and returns what the open piece should then be.
 fn Player.press(edit self, button: Str, before: Settings) -> Settings {

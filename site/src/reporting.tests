@@ -1,5 +1,5 @@
 import test_tabs { BrowserTab, becomes_true, css, open_tab, role, wait }
-import ./driver { FakeSpeaker, drag, heard, is_at, score, two_errands }
+import ./driver { FakeSpeaker, Settings, drag, heard, is_at, score, settings_in, two_errands }
 import ./planning/hard_designs { Hard }
 import ./rules/samples { random_design, walled_c }
 import ./rules/songbook { Piece }
@@ -27,10 +27,13 @@ test "a miss in the list goes to its moment" {
 
 test "a remedy does what it promised" {
   tab = open_tab("/")
-  (remedy, settings) = each(("+1 robot", "90 3 8 2"), ("Slow to 60", "60 2 8 2"))
+  (remedy, settings) = each(
+    ("+1 robot", Settings { tempo: 90, robots: 3, bars: 8, hammers: 2 }),
+    ("Slow to 60", Settings { tempo: 60, robots: 2, bars: 8, hammers: 2 }),
+  )
   wait(1s)
   tab.click("{remedy} no clunks left")
-  expect tab.texts(css(".stepper b")).join(" ") == settings
+  expect settings_in(tab) == settings
   expect tab.texts(css(".verdict > *")) == ["Every note rings", "30 of 30 delivered"]
   expect tab.count(css(".tally, .misses, .remedies")) == 0
 }

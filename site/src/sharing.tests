@@ -1,5 +1,5 @@
 import test_tabs { css, open_tab }
-import ./driver { FakeSpeaker, design_in, score }
+import ./driver { FakeSpeaker, Settings, design_in, score, settings_in }
 import ./rules/samples { studio, walled_g }
 import ./rules/songbook { Piece }
 import ./sound/speaker { Speaker }
@@ -16,7 +16,7 @@ test "a friend gets the same show from a link, and keeps their changes to it" {
   friend.click("Slower")
   friend.reload()
   expect friend.count(css("dialog")) == 0
-  expect friend.texts(css(".stepper b")) == ["72", "3", "8", "2"]
+  expect settings_in(friend) == Settings { tempo: 72, robots: 3, bars: 8, hammers: 2 }
 }
 
 test "a link asks before it replaces someone's own tune" {

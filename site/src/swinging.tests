@@ -1,5 +1,5 @@
 import test_tabs { BrowserTab, css, open_tab, role, wait }
-import ./driver { FakeSpeaker, design_in, heard, is_at }
+import ./driver { FakeSpeaker, design_in, heard, is_at, settings_in }
 import ./rules/samples { studio, walled_g }
 import ./sound/speaker { Speaker }
 
@@ -36,7 +36,7 @@ test "the switch moves the second and fourth beats, and ends the link in s" {
   expect not tab.is_checked(role(:switch, "Swing"))
   expect timeline(tab) == "C@0 G@6 C@12 G@18 C@24 G@30 C@36 G@42"
   tab.click("Swing")
-  expect tab.texts(css(".stepper b"))[0] == "60" and tab.texts(role(:timer)) == ["Ready"]
+  expect settings_in(tab).tempo == 60 and tab.texts(role(:timer)) == ["Ready"]
   expect timeline(tab) == "C@0 G@8 C@12 G@20 C@24 G@32 C@36 G@44"
   tab.click("Copy a link")
   expect (tab.copied() else "").ends_with("#{studio}-CGCGCGCG-6s")
@@ -45,13 +45,13 @@ test "the switch moves the second and fourth beats, and ends the link in s" {
 test "a swung link's second and fourth beats come late, with their chords and their clunks" {
   set_time_limit(120s)
   (code, tempo, events) = each(
-    ("{studio}-CGCG-4s", "90", "C@0 G@5 C@8 G@13"),
-    ("{studio}-(CG)(CG).(CG)-5s", "72", "(GC)@0 (GC)@7 .@10 (GC)@17"),
-    ("{walled_g}-CGC.-6s", "60", "C@0 x@8 C@12 .@20"),
+    ("{studio}-CGCG-4s", 90, "C@0 G@5 C@8 G@13"),
+    ("{studio}-(CG)(CG).(CG)-5s", 72, "(GC)@0 (GC)@7 .@10 (GC)@17"),
+    ("{walled_g}-CGC.-6s", 60, "C@0 x@8 C@12 .@20"),
   )
 
   tab = open_tab("/#{code}")
-  expect tab.texts(css(".stepper b"))[0] == tempo and timeline(tab) == events
+  expect settings_in(tab).tempo == tempo and timeline(tab) == events
 }
 
 test "the keys step through a swung tune a beat at a time" {

@@ -1,15 +1,7 @@
-import test_tabs { BrowserTab, css, open_blank_tab, wait }
-import ./driver { is_at }
+import test_tabs { BrowserTab, css, wait }
+import ./driver { is_at, open_window }
 
 with test_tabs
-
-fn open_window(width: Int, height: Int, has_touch: Bool = true) -> BrowserTab {
-  tab = open_blank_tab()
-  if has_touch { tab.add_touch_screen() }
-  tab.resize(width, height)
-  tab.visit("/")
-  tab
-}
 
 // The finger starts 39 pixels in from the window's left edge, and 160 down.
 fn swipe(tab: BrowserTab, distance: F64) {
@@ -34,7 +26,7 @@ fn can_swipe_to(tab: BrowserTab, target: Str, window_height: Int) -> Bool {
 test "on a phone that's held sideways, swipes get away from the floor and leave it alone" {
   set_time_limit(120s)
   (width, height) = each((800, 360), (740, 360), (667, 375), (568, 320))
-  tab = open_window(width, height)
+  tab = open_window(width, height, has_touch: true)
   tab.scroll_by(css("h1"), 0.0, 150.0)
   wait(1s)
   for target in ["Undo", "Play", "C in bar 1, beat 1", "Undo"] {
@@ -85,7 +77,7 @@ test "the score stays under the finger as notes and advice come and go" {
 
 test "typing follows the score sideways, but doesn't scroll to a row that's out of the window" {
   set_time_limit(120s)
-  tab = open_window(390, 500, has_touch: false)
+  tab = open_window(390, 500)
   tab.set_reduced_motion(true)
   tab.scroll_by(css("h1"), 0.0, tab.bounding_box(css("#cell-0-a")).y - 500.0)
   wait(1s)

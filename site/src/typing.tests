@@ -1,6 +1,6 @@
 import random
 import test_tabs { BrowserTab, css, open_tab, wait }
-import ./driver { FakeSpeaker, design_in, heard, score }
+import ./driver { FakeSpeaker, design_in, heard, score, settings_in }
 import ./rules/samples { studio }
 import ./sound/speaker { Speaker }
 
@@ -148,9 +148,9 @@ test "a first tune rings at every tempo from the first to the fastest" {
   tab = open_tab("/")
   for button in ["Your tune", "E in bar 1, beat 1"] { tab.click(button) }
   type_letters(tab, "eefggfedccdeedd")
-  for tempo in ["60", "72", "90", "120"] {
-    if tempo != "60" { tab.click("Faster") }
-    expect tab.texts(css(".stepper b"))[0] == tempo
+  for tempo in [60, 72, 90, 120] {
+    if tempo != 60 { tab.click("Faster") }
+    expect settings_in(tab).tempo == tempo
     expect tab.texts(css(".verdict > *")) == ["Every note rings", "15 of 15 delivered"]
     expect tab.is_visible("The whole show takes 80 tiles of driving.")
   }

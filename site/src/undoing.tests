@@ -1,5 +1,7 @@
 import test_tabs { css, open_tab }
-import ./driver { FakeSpeaker, arpeggio, drag, is_at, score, start_drag, write_arpeggio }
+import ./driver {
+  FakeSpeaker, Settings, arpeggio, drag, is_at, score, settings_in, start_drag, write_arpeggio,
+}
 import ./rules/songbook { Piece }
 import ./sound/speaker { Speaker }
 
@@ -59,9 +61,10 @@ test "another tab's edit empties the history of that piece alone, though it isn'
   for button in ["Slower", "Canon", "Slower"] { tab.click(button) }
   other.click("Add a robot")
   tab.click("Undo")
-  expect tab.texts(css(".stepper b")) == ["90", "2", "7", "2"]
+  expect settings_in(tab) == Settings { tempo: 90, robots: 2, bars: 7, hammers: 2 }
   tab.click("Ode to Joy")
-  expect tab.texts(css(".stepper b")) == ["72", "3", "8", "2"] and tab.is_disabled("Undo")
+  expect settings_in(tab) == Settings { tempo: 72, robots: 3, bars: 8, hammers: 2 }
+  expect tab.is_disabled("Undo")
 }
 
 test "Undo and Redo don't erase a save that this tab never heard of" {
@@ -78,7 +81,7 @@ test "Undo and Redo don't erase a save that this tab never heard of" {
   }
 
   tab.press(each("ctrl+z", "ctrl+shift+z"))
-  expect tab.texts(css(".stepper b")) == ["90", "3", "8", "2"]
+  expect settings_in(tab) == Settings { tempo: 90, robots: 3, bars: 8, hammers: 2 }
   expect tab.is_disabled("Undo") and tab.is_disabled("Redo")
 }
 
@@ -87,5 +90,5 @@ test "Undo works when nothing can be saved" {
   tab.click("Slower")
   tab.set_storage_full(true)
   for button in ["Add a robot", "Add a robot", "Canon", "Ode to Joy", "Undo"] { tab.click(button) }
-  expect tab.texts(css(".stepper b")) == ["72", "3", "8", "2"]
+  expect settings_in(tab) == Settings { tempo: 72, robots: 3, bars: 8, hammers: 2 }
 }
