@@ -1,6 +1,17 @@
 import test_tabs { open_tab, role, wait }
-import ./driver { FakeSpeaker, heard }
+import ./driver { FakeSpeaker, heard, score }
 import ./sound/speaker { Speaker }
+
+test "the clunks that are heard are the ones that were marked before Play"
+    with test_tabs, Speaker = FakeSpeaker {} {
+  tab = open_tab("/")
+  tab.set_frame_rate(10)
+  marked = score(tab)
+  expect marked == "EEFGGFEDxCDEEDD.EEFGGFEDxxDEDCC."
+  tab.click("Play")
+  wait(30s)
+  expect heard() == marked.replace(".", "")
+}
 
 test "each note is heard once, however often the show is paused"
     with test_tabs, Speaker = FakeSpeaker {} {

@@ -1,5 +1,5 @@
 import test_tabs { css, open_tab, role, wait }
-import ./driver { FakeSpeaker, is_at, point_at, spot, start_drag, two_errands }
+import ./driver { FakeSpeaker, heard, is_at, point_at, spot, start_drag, two_errands }
 import ./sound/speaker { Speaker }
 
 with test_tabs, Speaker = FakeSpeaker {}
@@ -105,4 +105,22 @@ test "picking something up stops the show" {
 test "Play asks for sound during the click, when the browser allows it" {
   open_tab("/").click("Play")
   expect Speaker.wake.calls.size == 1
+}
+
+test "a change during the show stops it and goes back to the top" {
+  tab = open_tab("/")
+  tab.click("Play")
+  wait(5s)
+  tab.click("Remove a robot")
+  wait(5s)
+  expect tab.texts(role(:timer)) == ["Ready"] and heard() == "EE"
+}
+
+test "the ruler jumps to a beat, and the show goes on from there" {
+  tab = open_tab("/")
+  tab.click("Go to bar 2, beat 2")
+  expect tab.texts(css(".now [aria-pressed=true]")) == ["F"] and heard() == "F"
+  tab.click("Play")
+  wait(1500ms)
+  expect heard() == "FED"
 }

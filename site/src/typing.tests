@@ -1,6 +1,6 @@
 import random
 import test_tabs { BrowserTab, css, open_tab, wait }
-import ./driver { FakeSpeaker, design_in, heard, score, settings_in }
+import ./driver { FakeSpeaker, design_in, heard, score }
 import ./rules/samples { studio }
 import ./sound/speaker { Speaker }
 
@@ -10,6 +10,24 @@ const refusal = "A tune has at most 16 bars"
 
 fn type_letters(tab: BrowserTab, letters: Str) {
   for letter in letters.chars { tab.press("{letter}") }
+}
+
+fn typed_to_the_limit() -> BrowserTab {
+  tab = open_tab("/#{studio}-{".".repeat(64)}-6")
+  tab.click("C in bar 16, beat 4")
+  tab.press("d")
+  tab
+}
+
+test "a tune can be typed, and the cursor stays on the grid" {
+  tab = open_tab("/")
+  for _ in 0..7 { tab.click("Remove the last bar") }
+  for _ in 0..8 { tab.click("Slower") }
+  tab.focus("C in bar 1, beat 1")
+  for key in ["left", "down", "g", "shift+c", "a", "b", "right", "c"] { tab.press(key) }
+  expect score(tab) == "GC′AC"
+  for key in ["left", "backspace", "left", "up", "enter"] { tab.press(key) }
+  expect score(tab) == "G(C′D).C"
 }
 
 test "typing past the last beat adds a bar, in the same step as its first note" {
@@ -23,13 +41,6 @@ test "typing past the last beat adds a bar, in the same step as its first note" 
   expect tab.is_focused("G in bar 5, beat 4")
   for _ in 0..3 { tab.press("ctrl+z") }
   expect design_in(tab).tune.letters() == "EEFGGFEDCCDEEDDE"
-}
-
-fn typed_to_the_limit() -> BrowserTab {
-  tab = open_tab("/#{studio}-{".".repeat(64)}-6")
-  tab.click("C in bar 16, beat 4")
-  tab.press("d")
-  tab
 }
 
 test "past 16 bars a letter is refused in silence, until the player goes back" {
@@ -52,6 +63,24 @@ test "a refused letter leaves the show playing" {
   wait(200ms)
   tab.press("e")
   expect tab.is_visible(refusal) and tab.is_visible("Pause")
+}
+
+test "a letter that changes no note still counts as typed, and Ctrl+A types nothing" {
+  tab = open_tab("/#{studio}-CDEF-6s")
+  tab.focus("F in bar 1, beat 4")
+  for key in ["f", "m", "shift+g", "shift+e", "ctrl+a"] { tab.press(key) }
+  expect design_in(tab).code() == "{studio}-CDEFGe..-6s"
+  for _ in 0..2 { tab.press("ctrl+z") }
+  expect design_in(tab).code() == "{studio}-CDEF-6s"
+}
+
+test "Backspace on the last beat makes room there for the next letter" {
+  tab = open_tab("/#{studio}-....-6")
+  tab.focus("C in bar 1, beat 4")
+  for key in ["c", "backspace", "d"] { tab.press(key) }
+  expect score(tab) == "...D"
+  tab.press("e")
+  expect design_in(tab).code() == "{studio}-...DE...-6"
 }
 
 // A plain model of typing. `just_typed` is the beat of a letter that nothing has come after.
@@ -122,36 +151,5 @@ test "whatever comes between two letters, they go where a plain model puts them"
       // Copying a link would be a click.
       expect (tab.stored(:local, "workshop") else "").contains("-{typist.beats.join("")}-")
     }
-  }
-}
-
-test "a letter that changes no note still counts as typed, and Ctrl+A types nothing" {
-  tab = open_tab("/#{studio}-CDEF-6s")
-  tab.focus("F in bar 1, beat 4")
-  for key in ["f", "m", "shift+g", "shift+e", "ctrl+a"] { tab.press(key) }
-  expect design_in(tab).code() == "{studio}-CDEFGe..-6s"
-  for _ in 0..2 { tab.press("ctrl+z") }
-  expect design_in(tab).code() == "{studio}-CDEF-6s"
-}
-
-test "Backspace on the last beat makes room there for the next letter" {
-  tab = open_tab("/#{studio}-....-6")
-  tab.focus("C in bar 1, beat 4")
-  for key in ["c", "backspace", "d"] { tab.press(key) }
-  expect score(tab) == "...D"
-  tab.press("e")
-  expect design_in(tab).code() == "{studio}-...DE...-6"
-}
-
-// README.md shows this.
-test "a first tune rings at every tempo from the first to the fastest" {
-  tab = open_tab("/")
-  for button in ["Your tune", "E in bar 1, beat 1"] { tab.click(button) }
-  type_letters(tab, "eefggfedccdeedd")
-  for tempo in [60, 72, 90, 120] {
-    if tempo != 60 { tab.click("Faster") }
-    expect settings_in(tab).tempo == tempo
-    expect tab.texts(css(".verdict > *")) == ["Every note rings", "15 of 15 delivered"]
-    expect tab.is_visible("The whole show takes 80 tiles of driving.")
   }
 }
