@@ -1,3 +1,4 @@
+// Dragging things and drawing crates on the floor, by mouse, finger or keys.
 import test_tabs { css, open_tab }
 import ./driver { FakeSpeaker, drag, is_at, point_at, start_drag }
 import ./sound/speaker { Speaker }

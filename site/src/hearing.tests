@@ -1,3 +1,4 @@
+// What reaches the speaker as the show plays.
 import test_tabs { open_tab, role, wait }
 import ./driver { FakeSpeaker, heard, score }
 import ./sound/speaker { Speaker }

@@ -1,3 +1,4 @@
+// Playing, pausing and jumping by the ruler, and what's drawn meanwhile.
 import test_tabs { css, open_tab, role, wait }
 import ./driver { FakeSpeaker, heard, is_at, point_at, spot, start_drag, two_errands }
 import ./sound/speaker { Speaker }

@@ -1,3 +1,4 @@
+// Copying links, and opening them.
 import test_tabs { css, open_tab }
 import ./driver { FakeSpeaker, Settings, design_in, score, settings_in }
 import ./rules/samples { studio, walled_g }

@@ -1,3 +1,4 @@
+// Typing letters into the score, and past its end.
 import random
 import test_tabs { BrowserTab, css, open_tab, wait }
 import ./driver { FakeSpeaker, design_in, heard, score }

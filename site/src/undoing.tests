@@ -1,3 +1,4 @@
+// Undo and Redo, across pieces and tabs.
 import test_tabs { css, open_tab }
 import ./driver {
   FakeSpeaker, Settings, arpeggio, drag, is_at, score, settings_in, start_drag, write_arpeggio,

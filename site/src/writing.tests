@@ -1,3 +1,4 @@
+// Clicking in the score, and which beat has the focus.
 import test_tabs { css, open_tab }
 import ./driver { FakeSpeaker, heard, score }
 import ./sound/speaker { Speaker }

@@ -1,3 +1,4 @@
+// Clearing the notes and starting over, and the questions that they ask first.
 import test_tabs { css, open_tab }
 import ./driver { FakeSpeaker, Settings, arpeggio, design_in, score, settings_in, write_arpeggio }
 import ./rules/chord { rest }

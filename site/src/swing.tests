@@ -1,3 +1,4 @@
+// The Swing switch, and when swung notes are heard.
 import test_tabs { BrowserTab, css, open_tab, role, wait }
 import ./driver { FakeSpeaker, design_in, heard, is_at, settings_in }
 import ./rules/samples { studio, walled_g }

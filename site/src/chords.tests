@@ -1,3 +1,4 @@
+// Writing chords, and how they're marked and heard.
 import test_tabs { BrowserTab, css, open_tab, role, wait }
 import ./driver { FakeSpeaker, heard, score }
 import ./rules/songbook { Piece }

@@ -1,3 +1,4 @@
+// The keyboard's shortcuts, also in menus and questions.
 import test_tabs { css, open_tab, role, wait }
 import ./driver { FakeSpeaker, arpeggio, score, write_arpeggio }
 import ./sound/speaker { Speaker }
