@@ -2,7 +2,7 @@
 // Times the page on crowded floors. Run it on an idle machine: stet build && slow/stalls.mjs
 import assert from "node:assert/strict"
 import { readFileSync } from "node:fs"
-import { start } from "./chromium.mjs"
+import { withBrowser } from "../test/chromium.mjs"
 
 // The planner's tests use these too.
 const listing = readFileSync(new URL("../site/src/planning/hard_designs.txt", import.meta.url), "utf8")
@@ -44,10 +44,6 @@ function crowdedDesign(seed, parts) {
 
 // This runs in the page.
 function install() {
-  const find = selector => document.querySelector(selector)
-  const all = selector => [...document.querySelectorAll(selector)]
-  const frame = () => new Promise(requestAnimationFrame)
-
   // Does something, and returns the milliseconds until it was over and the most between two frames.
   async function time(act, isOver = () => true) {
     await frame()
@@ -65,7 +61,6 @@ function install() {
   }
 
   window.player = {
-    settle: () => time(() => {}, () => find(".verdict")),
     open: code => time(() => location.hash = code, () => !location.hash),
     erase: () => time(() => all(".cell[aria-pressed=true]:not(.harmony)").pop().click()),
     pressHint: () => time(() => find(".hint button")?.click(), () => !find(".hint [aria-busy]")),
@@ -77,13 +72,7 @@ function install() {
 
 const count = promise => promise.startsWith("no") ? 0 : parseInt(promise)
 
-async function load(tab) {
-  await tab.load()
-  await tab.run(`(${install})(); player.settle()`)
-}
-
 async function check(tab, code) {
-  await load(tab)
   const times = {
     open: await tab.run(`player.open("${code}")`),
     erase: await tab.run("player.erase()"),
@@ -102,17 +91,16 @@ async function check(tab, code) {
   assert(times.hint.took <= 10_000, `the hint took ${times.hint.took} ms on ${code}`)
   if (promise) assert.equal(misses.length, count(promise))
   assert(await tab.run("player.melodyMisses()") <= melodyMisses)
-  await load(tab)
+  await tab.reload()
   assert.deepEqual(await tab.run("player.misses()"), misses)
 }
 
 // A slow machine may stall for longer, but has the same plan, and a hint that's as prompt.
 async function checkSlowly(tab, code) {
-  await load(tab)
   await tab.run(`player.open("${code}")`)
   const misses = await tab.run("player.misses()")
   await tab.slowBy(3)
-  await load(tab)
+  await tab.reload()
   assert.deepEqual(await tab.run("player.misses()"), misses)
   const { took } = await tab.run("player.pressHint()")
   const promise = await tab.run("player.promise()")
@@ -122,19 +110,16 @@ async function checkSlowly(tab, code) {
   assert.equal((await tab.run("player.misses()")).length, count(promise))
 }
 
-const browser = await start(process.env.SITE ?? "site/tmp/site")
-try {
+await withBrowser(async openPage => {
   const generated = (length, parts) => Array.from({ length }, (_, i) => crowdedDesign(i, parts))
   const straight = [...chordDesigns, ...generated(8, 4), ...generated(16, 1), ...knownDesigns]
   const swung = [...chordDesigns, ...knownDesigns].map(code => code + "s")
   for (const code of [...straight, ...swung]) {
-    const tab = await browser.openTab()
+    const tab = await openPage({ install })
     await check(tab, code)
     await tab.close()
   }
 
-  await checkSlowly(await browser.openTab(), knownDesigns[0])
-  await checkSlowly(await browser.openTab(), chordDesigns[0])
-} finally {
-  await browser.stop()
-}
+  await checkSlowly(await openPage({ install }), knownDesigns[0])
+  await checkSlowly(await openPage({ install }), chordDesigns[0])
+})

@@ -3,25 +3,15 @@
 // while it's hidden, where a browser slows or stops them.
 import assert from "node:assert/strict"
 import { setTimeout as sleep } from "node:timers/promises"
-import { start } from "../slow/chromium.mjs"
+import { withBrowser } from "./chromium.mjs"
 
 // This runs in the page.
 function install() {
-  const find = selector => document.querySelector(selector)
-  const pause = ms => new Promise(resolve => setTimeout(resolve, ms))
-  async function waitFor(selector) {
-    const began = Date.now()
-    do await pause(20); while (!find(selector) && Date.now() - began < 10_000)
-    return find(selector)
-  }
-
   window.player = {
     pressHint: () => find(".hint button").click(),
-    hint: async () => (await waitFor(".hint button:not([aria-busy])"))?.textContent,
+    hint: async () => (await see(".hint button:not([aria-busy])", 10_000)).textContent,
     async followFirstHint() {
-      await waitFor("[role=tab]")
-      const tabs = [...document.querySelectorAll("[role=tab]")]
-      tabs.find(tab => tab.textContent === "Auld Lang Syne").click()
+      await openPiece("Auld Lang Syne")
       for (let presses = 0; presses < 2; presses++) {
         await player.hint()
         player.pressHint()
@@ -64,18 +54,16 @@ function hideAtRandom(seed) {
 }
 
 const bestHint = "Make the marked move no clunks left"
-const browser = await start(process.env.SITE ?? "site/tmp/site")
 
-async function openWithTwoClunks() {
-  const tab = await browser.openTab()
-  await tab.load()
-  assert.equal(await tab.run(`(${install})(); player.followFirstHint()`), "2 clunks")
+async function openWithTwoClunks(openPage) {
+  const tab = await openPage({ install })
+  assert.equal(await tab.run("player.followFirstHint()"), "2 clunks")
   return tab
 }
 
-try {
+await withBrowser(async openPage => {
   for (const seed of [1, 2, 3]) {
-    const tab = await openWithTwoClunks()
+    const tab = await openWithTwoClunks(openPage)
     await tab.run(`(${hideAtRandom})(${seed}); player.pressHint()`)
     assert.equal(await tab.run("player.hint()"), bestHint)
     assert(await tab.run("hoursHidden") > 0)
@@ -83,7 +71,7 @@ try {
   }
 
   for (const delay of [0, 500]) {
-    const tab = await openWithTwoClunks()
+    const tab = await openWithTwoClunks(openPage)
     await tab.run("player.pressHint()")
     await sleep(delay)
     await tab.hide()
@@ -93,6 +81,4 @@ try {
     assert.equal(await tab.run("player.hint()"), bestHint)
     await tab.close()
   }
-} finally {
-  await browser.stop()
-}
+})

@@ -1,7 +1,7 @@
 #!/usr/bin/env node
 // Checks the layout's rules in far more windows than a page test has time for.
 import assert from "node:assert/strict"
-import { start } from "../slow/chromium.mjs"
+import { withBrowser } from "./chromium.mjs"
 
 const widths = [320, 390, 480, 568, 667, 800, 821, 900, 1024, 1081, 1140, 1160, 1200, 1366, 1920]
 const heights = [320, 375, 450, 650, 768, 1194]
@@ -9,7 +9,7 @@ const heights = [320, 375, 450, 650, 768, 1194]
 // This runs in the page. A strip runs right across the window, or right down it, clear of anything
 // that keeps a swipe for itself. It returns the widest strip, at the worst scroll position.
 function narrowestStrip() {
-  const traps = [...document.querySelectorAll("*")]
+  const traps = all("*")
     .filter(element => !/auto|manipulation|pan-y/.test(getComputedStyle(element).touchAction))
 
   function widestGap(spans, size) {
@@ -38,22 +38,7 @@ function narrowestStrip() {
 
 // This runs in the page too.
 function install() {
-  const find = selector => document.querySelector(selector)
-  const all = selector => [...document.querySelectorAll(selector)]
   Object.assign(window, {
-    async see(selector) {
-      const began = performance.now()
-      do {
-        await new Promise(requestAnimationFrame)
-        if (performance.now() - began > 20_000) throw Error(`there's no ${selector}`)
-      } while (!find(selector))
-    },
-    async click(...selectors) {
-      for (const selector of selectors) await see(selector).then(() => find(selector).click())
-    },
-    async openPiece(title) {
-      all("[role=tab]").find(tab => tab.textContent === title).click()
-    },
     async type(letters) {
       for (const key of letters) {
         find(".beats").dispatchEvent(new KeyboardEvent("keydown", { key, bubbles: true }))
@@ -96,7 +81,7 @@ async function checkWindows(tab, hasTouch) {
     const answers = new Map()
     for (const width of widths) {
       for (const height of heights) {
-        await tab.resize(width, height, hasTouch)
+        await tab.resize(width, height)
         const place = `${width} by ${height} with ${hasTouch ? "a touch screen" : "a mouse"}`
         answers.set(place, await tab.run(expression))
       }
@@ -129,18 +114,12 @@ async function checkWindows(tab, hasTouch) {
   }
 }
 
-const browser = await start(process.env.SITE ?? "site/tmp/site")
-try {
+await withBrowser(async openPage => {
   for (const hasTouch of [true, false]) {
-    const tab = await browser.openTab()
-    if (hasTouch) await tab.addTouchScreen()
-    await tab.load()
-    await tab.run(`(${install})(); see("#floor")`)
+    const tab = await openPage({ hasTouch, install })
     await checkWindows(tab, hasTouch)
     await tab.close()
   }
-} finally {
-  await browser.stop()
-}
+})
 
 assert(faults.length === 0, `${faults.length} faults:\n${faults.join("\n")}`)

@@ -2,7 +2,7 @@
 // Records what the built page plays, through Chromium's own Web Audio, and checks that a chord's
 // sounds start together and don't distort.
 import assert from "node:assert/strict"
-import { start } from "../slow/chromium.mjs"
+import { withBrowser } from "./chromium.mjs"
 
 const fourHammers =
   "xx.........xxx...D.E.F...xR..C.....G..R...H.H.H.H...R..A.....e..Rx...B.c.d...xxx.........xx"
@@ -23,13 +23,11 @@ async function record(code) {
     begin.call(this, when)
   }
 
-  const frame = () => new Promise(requestAnimationFrame)
-  location.hash = code
-  while (location.hash) await frame()
+  await openLink(code)
   for (let beat = 0; beat < 16; beat++) {
     now = 0.5 + beat / 2
     starts.push([])
-    document.getElementById(`ruler-${beat}`).click()
+    find(`#ruler-${beat}`).click()
     await frame()
   }
 
@@ -39,8 +37,7 @@ async function record(code) {
 }
 
 const threeHammers = fourHammers.replace("H", ".")
-const browser = await start(process.env.SITE ?? "site/tmp/site")
-try {
+await withBrowser(async openPage => {
   for (const [floor, chord, count] of [
     [fourHammers, "A", 1],
     [fourHammers, "(FA)", 2],
@@ -49,8 +46,7 @@ try {
     [fourHammers, "(Bcde)", 4],
     [threeHammers, "(CFAc)", 4],
   ]) {
-    const tab = await browser.openTab()
-    await tab.load()
+    const tab = await openPage()
     const { starts, peak } = await tab.run(`(${record})("${floor}-${chord.repeat(16)}-3")`)
     console.log(chord, "peaks at", peak.toFixed(2))
     assert(starts.every(times => times.length === count && new Set(times).size === 1))
@@ -59,6 +55,4 @@ try {
     assert(0.2 < peak && peak < 0.8, `${chord} peaks at ${peak}`)
     await tab.close()
   }
-} finally {
-  await browser.stop()
-}
+})

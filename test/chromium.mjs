@@ -1,5 +1,5 @@
 // Serves the built site on the loopback address, and drives it in a real Chromium, whose clock
-// isn't simulated.
+// isn't simulated. The scripts here and in slow/ share it, and it isn't a script itself.
 import { spawn } from "node:child_process"
 import { once } from "node:events"
 import { mkdtempSync, readFile } from "node:fs"
@@ -7,10 +7,21 @@ import { rm } from "node:fs/promises"
 import { createServer } from "node:http"
 import { tmpdir } from "node:os"
 import { extname, join } from "node:path"
+import { installHelpers } from "./in_page.mjs"
 
 const types = { ".html": "text/html", ".js": "text/javascript", ".svg": "image/svg+xml" }
 
-export async function start(site) {
+// Calls `check` with a function that opens the page in a new tab, and then stops the browser.
+export async function withBrowser(check) {
+  const { openPage, stop } = await start(process.env.SITE ?? "site/tmp/site")
+  try {
+    await check(openPage)
+  } finally {
+    await stop()
+  }
+}
+
+async function start(site) {
   const server = createServer((request, response) => {
     const path = request.url === "/" ? "index.html" : request.url
     readFile(join(site, path), (error, bytes) => {
@@ -45,31 +56,44 @@ export async function start(site) {
     return result
   }
 
-  // Each tab has storage of its own.
-  async function openTab() {
+  // Each tab has storage of its own. `install` runs in the page after each load, and may use the
+  // helpers in in_page.mjs.
+  async function openPage({ hasTouch = false, install = () => {} } = {}) {
     const context = await send("Target.createBrowserContext")
     const target = await send("Target.createTarget", { url: "about:blank", ...context })
     const { sessionId } = await send("Target.attachToTarget", { ...target, flatten: true })
     const command = (method, params) => send(method, params, sessionId)
+
+    async function run(expression) {
+      const options = { expression, awaitPromise: true, returnByValue: true }
+      const { result, exceptionDetails } = await command("Runtime.evaluate", options)
+      if (exceptionDetails) throw Error(result.description)
+      return result.value
+    }
+
+    async function load() {
+      await Promise.all([
+        next("Page.loadEventFired"),
+        command("Page.navigate", { url: `http://127.0.0.1:${server.address().port}/` }),
+      ])
+      await run(`(${installHelpers})(); (${install})()`)
+      await run(`see(".verdict").then(frame)`)
+    }
+
     await command("Page.enable")
+    if (hasTouch) await command("Emulation.setTouchEmulationEnabled", { enabled: true })
+    await load()
     return {
+      run,
+      reload: load,
       slowBy: rate => command("Emulation.setCPUThrottlingRate", { rate }),
-      addTouchScreen: () => command("Emulation.setTouchEmulationEnabled", { enabled: true }),
-      resize: (width, height, mobile) =>
-        command("Emulation.setDeviceMetricsOverride", { width, height, mobile, deviceScaleFactor: 1 }),
+      resize: (width, height) => command(
+        "Emulation.setDeviceMetricsOverride",
+        { width, height, mobile: hasTouch, deviceScaleFactor: 1 },
+      ),
       hide: () => send("Target.createTarget", { url: "about:blank", ...context }),
       show: () => send("Target.activateTarget", target),
       close: () => send("Target.disposeBrowserContext", context),
-      load: () => Promise.all([
-        next("Page.loadEventFired"),
-        command("Page.navigate", { url: `http://127.0.0.1:${server.address().port}/` }),
-      ]),
-      async run(expression) {
-        const options = { expression, awaitPromise: true, returnByValue: true }
-        const { result, exceptionDetails } = await command("Runtime.evaluate", options)
-        if (exceptionDetails) throw Error(result.description)
-        return result.value
-      },
     }
   }
 
@@ -82,5 +106,5 @@ export async function start(site) {
     await rm(profile, { recursive: true, force: true, maxRetries: 10 })
   }
 
-  return { openTab, stop }
+  return { openPage, stop }
 }
