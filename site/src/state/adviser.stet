@@ -3,21 +3,12 @@ import tab
 import ../planning/advice { Advice, Remedy, moves_to_try, remedy_groups, try_out }
 import ../rules/design { Design }
 import ./playback
+import ./stopwatch { Stopwatch }
 import ./workshop
 
 // No more remedies are tried after this long, so that a hint comes within ten seconds. Time for
 // which the show plays or the page is hidden doesn't count.
 const patience = 8s
-
-// When the page last came to the front. A browser may freeze it while it's hidden, so a short sleep
-// can span a whole absence.
-var shown_at = Clock.monotonic()
-
-task note_showing {
-  run while tab.visible
-
-  @shown_at = Clock.monotonic()
-}
 
 // Advice is shown only for the design that it was worked out for.
 var advised: Design? = none
@@ -79,17 +70,8 @@ fn best_of(remedies: [Remedy]) -> Advice? {
     }
 
     if fewest == 0 or time_left <= 0s { break }
-    var began = Clock.monotonic()
-    await sleep(1ms)
-
-    // The prover doesn't learn from `await until`, so the loop tests it again.
-    while playback.is_playing or not tab.visible {
-      await until tab.visible and not playback.is_playing
-      began = Clock.monotonic()
-    }
-
-    tried = try_remedy(remedy)
-    time_left -= Clock.monotonic() - max(began, @shown_at)
+    (tried, took) = await try_when_idle(remedy)
+    time_left -= took
     if tried.clunks_left < fewest and tried.melody_clunks_left <= melody_clunks {
       fewest = tried.clunks_left
       best = tried
@@ -97,6 +79,22 @@ fn best_of(remedies: [Remedy]) -> Advice? {
   }
 
   best
+}
+
+// Lets the page catch up, and tries a remedy once it's in front with the show stopped. Also returns
+// how long that took, apart from waiting for those two.
+fn try_when_idle(remedy: Remedy) -> (Advice, Duration) {
+  var stopwatch = Stopwatch.start()
+  await sleep(1ms)
+
+  // The prover doesn't learn from `await until`, so the loop tests it again.
+  while playback.is_playing or not tab.visible {
+    await until tab.visible and not playback.is_playing
+    stopwatch = Stopwatch.start()
+  }
+
+  tried = try_remedy(remedy)
+  (tried, stopwatch.elapsed())
 }
 
 fn try_remedy(remedy: Remedy) -> Advice { try_out(workshop.design, remedy) }
