@@ -14,22 +14,42 @@ aside { display: flex; flex-direction: column; gap: 10px }
 .stage > p { margin: -6px 14px 8px; color: var(--muted-foreground); font-size: 0.8rem; text-align: center }
 .panel { padding: 12px 14px }
 .tune { grid-column: 1 / -1; padding: 4px 12px 8px 6px }
-.report { display: flex; flex: 1; flex-direction: column; gap: 6px; outline: none }
 
-/* What the report says changes with each note. Its size mustn't, since that would move the score. */
-.report { contain: size; min-height: 12.75rem; overflow-y: auto }
-.report.has-challenge { min-height: 15.75rem }
+/* What the report says changes with each note. Its size mustn't, since that would move the score.
+   So it takes no size from its contents, and has room for the most that it shows: the verdict,
+   three lines of misses, the hint and the remedies. */
+.report {
+  display: flex;
+  flex: 1;
+  flex-direction: column;
+  gap: 6px;
+  contain: size;
+  min-height: calc(12.75rem + var(--challenge-height, 0rem));
+  overflow-y: auto;
+  outline: none;
+}
 
-/* A swipe on the floor draws on it. So it's 96 px shorter than the window, and at least half of that
-   is always left above or below it, to scroll by. */
-.stage { --floor-width: calc((100svh - 96px) * 1.8) }
+/* A song's challenge takes two more lines of small print, and the gap above them. */
+.has-challenge { --challenge-height: 3rem }
+
+/* The floor is sized by its width, which is 1.8 times its height (see views/geometry.stet).
+   A swipe on the floor draws on it, so each layout has to leave a strip to scroll by. In this one
+   the floor is 96 px shorter than the window, and at least half of that is always above or below it. */
+.stage {
+  --floor-height: calc(100svh - 96px);
+  --least-floor-width: 0px;
+  --floor-width: max(var(--least-floor-width), var(--floor-height) * 1.8);
+}
 
 /* In a short, wide window the panels stand side by side, so that all of the score's rows show. */
 @media (min-width: 1200px) and (max-height: 760px) {
   .app { max-width: 1480px; padding-bottom: 4px }
   .bench { grid-template-columns: minmax(0, 1fr) 260px 330px; --settings-columns: 1fr }
   aside { display: contents }
-  .stage { --floor-width: max(460px, (100vh - 360px) * 1.8) }
+
+  /* The floor leaves 360 px for the header and the score, unless that would make it too small to
+     use. However tall it is, the panels beside it leave a strip to swipe. */
+  .stage { --floor-height: calc(100vh - 360px); --least-floor-width: 460px }
 }
 
 @media (max-width: 1080px) {

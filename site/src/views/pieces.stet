@@ -8,8 +8,8 @@ import ../rules/tune { beats_per_minute }
 import ../state/workshop
 import ./scrolling { reveal_sideways }
 
-// On a phone the tabs scroll sideways. A new star or a turn of the phone moves them too, and a link
-// may open a piece that was already open but swiped away.
+// On a phone the tabs scroll sideways, and a turn of the phone can hide the open one. If it was
+// swiped away, it's brought back to show a new star, or when a link opens it again.
 task keep_open_tab_in_view {
   restart on workshop.piece, workshop.mastered, router.fragment()
 

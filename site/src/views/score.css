@@ -1,5 +1,6 @@
-#score { --row: clamp(19px, 2.4vh, 24px); overflow-x: auto; scroll-padding-left: 44px }
-.sheet { display: grid; grid-template-columns: 40px minmax(0, 1fr) }
+/* score.stet sets --labels-width, which its scrolling needs too. */
+#score { --row: clamp(19px, 2.4vh, 24px); overflow-x: auto; scroll-padding-left: calc(var(--labels-width) + 4px) }
+.sheet { display: grid; grid-template-columns: var(--labels-width) minmax(0, 1fr) }
 
 .keys { position: sticky; left: 0; z-index: 1; padding-top: 22px; background: var(--panel) }
 .keys span { display: block; padding-left: 10px; font-size: 12px; font-weight: 700; line-height: var(--row) }

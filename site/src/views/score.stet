@@ -11,7 +11,7 @@ import ./score_input { press, toggle }
 import ./score_scrolling { labels_width, least_beat_width }
 
 pub view Score() {
-  <div id="score">
+  <div id="score" style.--labels-width="{labels_width}px">
     <div
       class="sheet"
       style.min-width="{workshop.design.tune.notes.size * least_beat_width + labels_width}px"
