@@ -1,5 +1,8 @@
 #!/usr/bin/env node
 // Times the page on crowded floors. Run it on an idle machine: stet build && slow/stalls.mjs
+//
+// It plays 54 designs, in about six minutes. On a four-core server, the longest stalls were 0.23 s on
+// opening a link and 0.17 s on an edit, and the slowest hint took 8.1 s.
 import assert from "node:assert/strict"
 import { readFileSync } from "node:fs"
 import { withBrowser } from "../test/chromium.mjs"

@@ -1,5 +1,10 @@
 // All the limits on the planner's searches. They count steps and not time, so that a design has the
 // same plan on every machine. A step is a tick of scouting, or steering's visit to a tile and tick.
+//
+// They're seldom reached. Of 10,000 generated designs without chords or swing, 26 had a note that
+// was too crowded, and 8 had more clunks than with no limit. Of 1,000 with 16 slow bars and four to
+// six robots, 14 and 7 did. Of the 10,000 with harmony added, 114 had a note that was too crowded,
+// and in 10 the harmony's steps ran out altogether.
 
 // Each policy's plan for the melody alone starts with this many steps.
 const first_steps = 5000
